@@ -1,0 +1,17 @@
+# Notes
+
+## Open questions about the spec
+- "At least sixty-four" bits is taken as 1 to 64. A wider check, such as CRC-82/DARC, is refused.
+- "No allocation while scanning" is taken to cover checking bytes and combining checks. A program
+  that reads a file still needs its buffers, and its threads have to be started, once.
+
+## Rules that must always hold
+1. I get the same check as the slow, bit-at-a-time calculation, for any width from 1 to 64, any
+   polynomial, either bit order, any starting value and any final mask.
+2. However I split my data, even into empty or uneven pieces or among threads, the combined check is
+   that of the whole.
+3. Combining needs only the checks and a length, and takes time logarithmic in that length.
+4. Scanning never allocates, and no data makes it crash or hang.
+5. A description that doesn't fit its width is refused, and never cut down to some other check.
+6. A gigabyte of catalogue is verified in a few seconds, and a damaged one isn't called intact,
+   except by the chance that any check of that width has.
