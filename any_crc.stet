@@ -2,6 +2,9 @@
 
 pub module
 
+import ./divisor { Divisor, Width }
+import ./scanner { Scanner }
+
 must not panic
 
 // Describes a CRC by the six parameters that standards and published lists give. Their usual names
@@ -40,14 +43,72 @@ InvalidModel is Shown {
   }
 }
 
-fn Model.validate(self) fails InvalidModel {
+// One kind of CRC, with its lookup tables. It never changes, so threads can share it. Build it
+// once, and as a `const` if the model is known, which puts the tables in the program.
+pub type Crc { pub readonly model: Model, divisor: Divisor, scanner: Scanner }
+  claim @divisor.width == @model.width and fits(@model.final_mask, @divisor.width)
+
+pub fn Crc.new(model: Model) -> Crc fails InvalidModel {
   claim succeeds
-    == (1 <= @width <= 64 and max(@polynomial, max(@initial, @final_mask)) < 1 << @width)
+    == (1 <= model.width <= 64
+      and [model.polynomial, model.initial, model.final_mask].all(
+        number => number < 1 << model.width
+      ))
+  claim if succeeds { result.model == model }
 
-  if not (1 <= @width <= 64) { fail :width_out_of_range }
+  if not (1 <= model.width <= 64) { fail :width_out_of_range }
+  if not fits(model.polynomial, model.width) { fail :polynomial_too_wide }
+  if not fits(model.initial, model.width) { fail :initial_too_wide }
+  if not fits(model.final_mask, model.width) { fail :final_mask_too_wide }
 
-  largest = u64.max_value() >> (64 - @width)
-  if @polynomial > largest { fail :polynomial_too_wide }
-  if @initial > largest { fail :initial_too_wide }
-  if @final_mask > largest { fail :final_mask_too_wide }
+  divisor = Divisor.new(model.width, model.polynomial)
+  Crc { model, divisor, scanner: Scanner.new(divisor, model.reflect_input) }
+}
+
+// Returns the CRC of the bytes, in the low `width` bits.
+pub fn Crc.checksum(self, bytes: [u8]) -> u64 {
+  claim @is_in_range(result)
+  claim never allocates
+  claim terminates
+
+  @checksum_from(@scanner.scan(@initial_remainder(), bytes))
+}
+
+// Returns the checksum of some earlier bytes followed by these, given that of the earlier ones. To
+// check a stream, start from `checksum([])`, which isn't 0 for every model.
+pub fn Crc.update(self, earlier: u64, bytes: [u8]) -> u64 {
+  require @is_in_range(earlier)
+
+  claim @is_in_range(result)
+  claim never allocates
+  claim terminates
+
+  @checksum_from(@scanner.scan(@remainder_from(earlier), bytes))
+}
+
+// Says whether a number fits this CRC's width, as every checksum does. Ask this of a stored
+// checksum before you pass it back in, since it may have been damaged too.
+pub fn Crc.is_in_range(self, number: u64) -> Bool {
+  claim result == (number < 1 << @model.width)
+
+  fits(number, @divisor.width)
+}
+
+fn fits(number: u64, width: Width) -> Bool { number <= u64.max_value() >> (64 - width) }
+
+fn Crc.initial_remainder(self) -> u64 { @model.initial <<% @divisor.padding() }
+
+fn Crc.checksum_from(self, remainder: u64) -> u64 {
+  claim @is_in_range(result)
+
+  @in_output_order(remainder >> @divisor.padding()) ^ @model.final_mask
+}
+
+fn Crc.remainder_from(self, checksum: u64) -> u64 {
+  @in_output_order(checksum ^ @model.final_mask) <<% @divisor.padding()
+}
+
+// Reverses the low `width` bits if the model says to. Doing this twice undoes it.
+fn Crc.in_output_order(self, bits: u64) -> u64 {
+  if @model.reflect_output { bits.reverse_bits() >> @divisor.padding() } else { bits }
 }

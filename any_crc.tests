@@ -1,3 +1,6 @@
+import random
+import ./tests/reference { bit_at_a_time, published }
+
 const narrow = Model {
   width: 5,
   polynomial: 0x1f,
@@ -9,12 +12,99 @@ const narrow = Model {
 
 test "a model is refused if its width is out of range" {
   width = each(Int.min_value(), -1, 0, 65, 82, Int.max_value())
-  expect Model { ..narrow, width }.validate() fails :width_out_of_range
+  expect Crc.new(Model { ..narrow, width }) fails :width_out_of_range
 }
 
 test "a model is refused if one of its numbers is too wide" {
-  expect narrow.validate() succeeds
-  expect Model { ..narrow, polynomial: 0x20 }.validate() fails :polynomial_too_wide
-  expect Model { ..narrow, initial: 0x20 }.validate() fails :initial_too_wide
-  expect Model { ..narrow, final_mask: 0x20 }.validate() fails :final_mask_too_wide
+  expect Crc.new(narrow) succeeds
+  expect Crc.new(Model { ..narrow, polynomial: 0x20 }) fails :polynomial_too_wide
+  expect Crc.new(Model { ..narrow, initial: 0x20 }) fails :initial_too_wide
+  expect Crc.new(Model { ..narrow, final_mask: 0x20 }) fails :final_mask_too_wide
+}
+
+// A model whose numbers are generated at full size, and then cut down to its width.
+data AnyModel {
+  width: Width,
+  polynomial: u64,
+  initial: u64,
+  reflect_input: Bool,
+  reflect_output: Bool,
+  final_mask: u64,
+}
+
+fn AnyModel.crc(self) -> Crc {
+  largest = u64.max_value() >> (64 - @width)
+  Crc.new(Model {
+    width: @width,
+    polynomial: @polynomial & largest,
+    initial: @initial & largest,
+    reflect_input: @reflect_input,
+    reflect_output: @reflect_output,
+    final_mask: @final_mask & largest,
+  })
+}
+
+// Generated numbers lean toward simple ones, so this makes a CRC whose numbers are all noise. Each
+// choice of width and bit orders is a separate case of the test that calls it.
+fn each_shape_of_crc(edit rng: random.Rng) -> Crc {
+  AnyModel {
+    width: each(1..=64),
+    polynomial: rng.next(),
+    initial: rng.next(),
+    reflect_input: each(false, true),
+    reflect_output: each(false, true),
+    final_mask: rng.next(),
+  }.crc()
+}
+
+test "standard CRCs give their published checksums" {
+  for (model, checksum) in published() { expect Crc.new(model).checksum("123456789") == checksum }
+}
+
+test "a checksum equals the bit-at-a-time one" (model: AnyModel, bytes: List<u8>) {
+  crc = model.crc()
+  expect crc.checksum(bytes) == bit_at_a_time(crc.model, bytes)
+}
+
+test "every width and bit order equals the bit-at-a-time checksum at every short length" {
+  var rng = random.new(1)
+  crc = each_shape_of_crc(edit rng)
+  bytes = rng.bytes(24)
+  for size in 0..=bytes.size {
+    expect crc.checksum(bytes[..size]) == bit_at_a_time(crc.model, bytes[..size])
+  }
+}
+
+test "polynomials with no terms, one term or all terms work like any other" {
+  var rng = random.new(2)
+  width = each(1, 2, 7, 8, 9, 63, 64)
+  ones = u64.max_value()
+  reflect = each(false, true)
+  crc = AnyModel {
+    width,
+    polynomial: each(0, 1, u64(1) << (width - 1), ones),
+    initial: ones,
+    reflect_input: reflect,
+    reflect_output: reflect,
+    final_mask: 0,
+  }.crc()
+
+  bytes = rng.bytes(150)
+  expect crc.checksum(bytes) == bit_at_a_time(crc.model, bytes)
+}
+
+test "updating piece by piece gives the checksum of the whole" (
+  model: AnyModel,
+  pieces: List<List<u8>>,
+) {
+  crc = model.crc()
+  var checksum = crc.checksum([])
+  for piece in pieces { checksum = crc.update(checksum, piece) }
+  expect checksum == bit_at_a_time(crc.model, pieces.flatten())
+}
+
+test "a number is in range only if it fits the width" {
+  expect Crc.new(narrow).is_in_range(0x1f)
+  expect not Crc.new(narrow).is_in_range(0x20)
+  expect Crc.new(Model { ..narrow, width: 64 }).is_in_range(u64.max_value())
 }

@@ -1,0 +1,68 @@
+// The lookup tables, and the loops that run bytes through them.
+//
+// The loops keep the remainder in a *register*, whose bits are laid out as those of the next eight
+// bytes of input are when they're loaded as a little-endian word. So input is simply XORed in, and
+// only the tables' contents depend on the width and the bit order.
+import ./divisor { Divisor }
+
+// Says what each value of a register's lowest byte turns into, some number of bytes later.
+type ByteTable = [u64; 256]
+
+// Has a table for each of a register's bytes. A CRC is linear, so their entries can be XORed.
+type WordTable = [ByteTable; 8]
+
+pub type Scanner { is_reflected: Bool, one_byte: ByteTable, one_word: WordTable }
+
+pub fn Scanner.new(divisor: Divisor, is_reflected: Bool) -> Scanner {
+  var one_byte: ByteTable = [0; 256]
+  for byte in 0..256 {
+    remainder = switch_layout(u64(byte), is_reflected)
+    one_byte[byte] = switch_layout(divisor.times_x8(remainder), is_reflected)
+  }
+
+  Scanner { is_reflected, one_byte, one_word: word_table(one_byte, 8) }
+}
+
+// Builds the table that moves a register `distance` bytes ahead.
+fn word_table(one_byte: ByteTable, distance: Size) -> WordTable {
+  require distance >= 8
+
+  var tables: WordTable = [[0; 256]; 8]
+  for byte in 0..256 {
+    // The register's byte k takes k steps to become the lowest, which leaves it `distance - k`.
+    var register = u64(byte)
+    for k in reverse 0..distance {
+      register = advance_byte(one_byte, register)
+      if k < 8 { tables[k][byte] = register }
+    }
+  }
+
+  tables
+}
+
+// Turns an aligned remainder into a register, or a register back into an aligned remainder.
+fn switch_layout(bits: u64, is_reflected: Bool) -> u64 {
+  if is_reflected { bits.reverse_bits() } else { bits.swap_bytes() }
+}
+
+inline fn advance_byte(one_byte: ByteTable, register: u64) -> u64 {
+  one_byte[u8.wrap(register)] ^ (register >> 8)
+}
+
+inline fn advance_word(tables: WordTable, register: u64) -> u64 {
+  var advanced: u64 = 0
+  for k in 0..8 { advanced ^= tables[k][u8.wrap(register >> (8 * k))] }
+  advanced
+}
+
+// Returns what an aligned remainder becomes once these bytes have been divided too.
+pub fn Scanner.scan(self, remainder: u64, bytes: [u8]) -> u64 {
+  var register = switch_layout(remainder, @is_reflected), at: Size = 0
+  while at + 8 <= bytes.size {
+    register = advance_word(@one_word, register ^ bytes.load_le64(at))
+    at += 8
+  }
+
+  for byte in bytes[at..] { register = advance_byte(@one_byte, register ^ u64(byte)) }
+  switch_layout(register, @is_reflected)
+}
