@@ -69,10 +69,17 @@ test "a checksum equals the bit-at-a-time one" (model: AnyModel, bytes: List<u8>
 test "every width and bit order equals the bit-at-a-time checksum at every short length" {
   var rng = random.new(1)
   crc = each_shape_of_crc(edit rng)
-  bytes = rng.bytes(24)
+  bytes = rng.bytes(136)  // This is past four rows, so rows, words and bytes meet in every way.
   for size in 0..=bytes.size {
     expect crc.checksum(bytes[..size]) == bit_at_a_time(crc.model, bytes[..size])
   }
+}
+
+test "long input equals the bit-at-a-time checksum" (model: AnyModel, seed: u64, size: u16) {
+  var rng = random.new(seed)
+  crc = model.crc()
+  bytes = rng.bytes(size)
+  expect crc.checksum(bytes) == bit_at_a_time(crc.model, bytes)
 }
 
 test "polynomials with no terms, one term or all terms work like any other" {

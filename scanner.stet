@@ -5,13 +5,24 @@
 // only the tables' contents depend on the width and the bit order.
 import ./divisor { Divisor }
 
+// Each step has to wait for the last one's lookups, so long input is dealt out a word at a time to
+// several registers, whose steps the processor overlaps. Four are over twice as fast as one, and
+// more gain next to nothing.
+const lane_count = 4
+const row_size = 8 * lane_count
+
 // Says what each value of a register's lowest byte turns into, some number of bytes later.
 type ByteTable = [u64; 256]
 
 // Has a table for each of a register's bytes. A CRC is linear, so their entries can be XORed.
 type WordTable = [ByteTable; 8]
 
-pub type Scanner { is_reflected: Bool, one_byte: ByteTable, one_word: WordTable }
+pub type Scanner {
+  is_reflected: Bool,
+  one_byte: ByteTable,
+  one_word: WordTable,
+  one_row: WordTable,
+}
 
 pub fn Scanner.new(divisor: Divisor, is_reflected: Bool) -> Scanner {
   var one_byte: ByteTable = [0; 256]
@@ -20,7 +31,12 @@ pub fn Scanner.new(divisor: Divisor, is_reflected: Bool) -> Scanner {
     one_byte[byte] = switch_layout(divisor.times_x8(remainder), is_reflected)
   }
 
-  Scanner { is_reflected, one_byte, one_word: word_table(one_byte, 8) }
+  Scanner {
+    is_reflected,
+    one_byte,
+    one_word: word_table(one_byte, 8),
+    one_row: word_table(one_byte, row_size),
+  }
 }
 
 // Builds the table that moves a register `distance` bytes ahead.
@@ -58,6 +74,11 @@ inline fn advance_word(tables: WordTable, register: u64) -> u64 {
 // Returns what an aligned remainder becomes once these bytes have been divided too.
 pub fn Scanner.scan(self, remainder: u64, bytes: [u8]) -> u64 {
   var register = switch_layout(remainder, @is_reflected), at: Size = 0
+  if bytes.size >= 2 * row_size {
+    at = bytes.size - bytes.size % row_size
+    register = @scan_rows(register, bytes[..at])
+  }
+
   while at + 8 <= bytes.size {
     register = advance_word(@one_word, register ^ bytes.load_le64(at))
     at += 8
@@ -65,4 +86,26 @@ pub fn Scanner.scan(self, remainder: u64, bytes: [u8]) -> u64 {
 
   for byte in bytes[at..] { register = advance_byte(@one_byte, register ^ u64(byte)) }
   switch_layout(register, @is_reflected)
+}
+
+// Scans whole rows. Each lane sees one word of every row, as if the other words were zeros.
+fn Scanner.scan_rows(self, start: u64, bytes: [u8]) -> u64 {
+  require bytes.size >= row_size, bytes.size % row_size == 0
+
+  last_row = bytes.size - row_size
+  var lanes = [u64(0); lane_count]
+  lanes[0] = start
+  for row in 0..last_row by row_size {
+    for k in 0..lane_count {
+      lanes[k] = advance_word(@one_row, lanes[k] ^ bytes.load_le64(row + 8 * k))
+    }
+  }
+
+  // Each lane has now reached its word of the last row, so one register picks them up in passing.
+  var register: u64 = 0
+  for k in 0..lane_count {
+    register = advance_word(@one_word, register ^ lanes[k] ^ bytes.load_le64(last_row + 8 * k))
+  }
+
+  register
 }
