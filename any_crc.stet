@@ -2,6 +2,7 @@
 
 pub module
 
+import cost
 import ./divisor { Divisor, Width }
 import ./scanner { Scanner }
 
@@ -84,6 +85,21 @@ pub fn Crc.update(self, earlier: u64, bytes: [u8]) -> u64 {
   claim terminates
 
   @checksum_from(@scanner.scan(@remainder_from(earlier), bytes))
+}
+
+// Returns the checksum of two neighbouring pieces together, given the checksum of each and the size
+// of the second in bytes. Either piece may be empty.
+pub fn Crc.combine(self, first: u64, second: u64, second_size: Size) -> u64 {
+  require @is_in_range(first), @is_in_range(second)
+
+  claim @is_in_range(result)
+  claim never allocates
+  claim cost.steps() <= 65 * second_size.bit_width()
+
+  // The second piece was scanned from the initial remainder, and should have been from the first
+  // piece's. A CRC is linear, so it's enough to carry the difference across that piece's length.
+  difference = @remainder_from(first) ^ @initial_remainder()
+  @checksum_from(@divisor.skip_zeros(difference, second_size) ^ @remainder_from(second))
 }
 
 // Says whether a number fits this CRC's width, as every checksum does. Ask this of a stored

@@ -1,3 +1,4 @@
+import arrays
 import random
 import ./tests/reference { bit_at_a_time, published }
 
@@ -97,7 +98,9 @@ test "polynomials with no terms, one term or all terms work like any other" {
   }.crc()
 
   bytes = rng.bytes(150)
-  expect crc.checksum(bytes) == bit_at_a_time(crc.model, bytes)
+  whole = bit_at_a_time(crc.model, bytes)
+  expect crc.checksum(bytes) == whole
+  expect crc.combine(crc.checksum(bytes[..39]), crc.checksum(bytes[39..]), 111) == whole
 }
 
 test "updating piece by piece gives the checksum of the whole" (
@@ -108,6 +111,63 @@ test "updating piece by piece gives the checksum of the whole" (
   var checksum = crc.checksum([])
   for piece in pieces { checksum = crc.update(checksum, piece) }
   expect checksum == bit_at_a_time(crc.model, pieces.flatten())
+}
+
+test "combining the pieces' checksums gives that of the whole" (
+  model: AnyModel,
+  pieces: List<List<u8>>,
+) {
+  crc = model.crc()
+  whole = bit_at_a_time(crc.model, pieces.flatten())
+
+  var from_left = crc.checksum([])
+  for piece in pieces {
+    from_left = crc.combine(from_left, crc.checksum(piece), piece.size)
+  }
+
+  expect from_left == whole
+
+  var from_right = crc.checksum([]), size = 0
+  for piece in reverse pieces {
+    from_right = crc.combine(crc.checksum(piece), from_right, size)
+    size += piece.size
+  }
+
+  expect from_right == whole
+}
+
+test "every width and bit order can be resumed or combined at every cut, even at either end" {
+  var rng = random.new(3)
+  crc = each_shape_of_crc(edit rng)
+  bytes = rng.bytes(100)
+  whole = bit_at_a_time(crc.model, bytes)
+  for cut in 0..=bytes.size {
+    (first, rest) = (crc.checksum(bytes[..cut]), bytes[cut..])
+    expect crc.update(first, rest) == whole
+    expect crc.combine(first, crc.checksum(rest), rest.size) == whole
+  }
+}
+
+// No such data could be scanned. But if combining is right for one length, and joining two pieces
+// of that length first makes no difference, then it's right for twice the length.
+test "combining is right for every power of two up to the largest size" {
+  var rng = random.new(4)
+  crc = each_shape_of_crc(edit rng)
+  for k in 0..56 {
+    [a, b, c] = arrays.map([0, 1, 2], _ => crc.checksum(rng.bytes(8)))
+    size = 1 << k
+    expect crc.combine(crc.combine(a, b, size), c, size)
+      == crc.combine(a, crc.combine(b, c, size), 2 * size)
+  }
+}
+
+test "huge uneven pieces combine the same in either grouping" (model: AnyModel, seed: u64) {
+  var rng = random.new(seed)
+  crc = model.crc()
+  [a, b, c] = arrays.map([0, 1, 2], _ => crc.checksum(rng.bytes(8)))
+  (b_size, c_size) = (rng.below(1 << 55), rng.below(1 << 55))
+  expect crc.combine(crc.combine(a, b, b_size), c, c_size)
+    == crc.combine(a, crc.combine(b, c, c_size), b_size + c_size)
 }
 
 test "a number is in range only if it fits the width" {
