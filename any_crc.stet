@@ -3,10 +3,18 @@
 pub module
 
 import cost
+import parallel
 import ./divisor { Divisor, Width }
 import ./scanner { Scanner }
 
 must not panic
+
+// The shares' checksums are kept on the stack, so their number is fixed. Larger input gets larger
+// shares.
+const max_shares = 256
+
+// A smaller share would take about as long to hand to a thread as to scan.
+const min_share_size = 128 << 10
 
 // Describes a CRC by the six parameters that standards and published lists give. Their usual names
 // for these are width, poly, init, refin, refout and xorout.
@@ -100,6 +108,37 @@ pub fn Crc.combine(self, first: u64, second: u64, second_size: Size) -> u64 {
   // piece's. A CRC is linear, so it's enough to carry the difference across that piece's length.
   difference = @remainder_from(first) ^ @initial_remainder()
   @checksum_from(@divisor.skip_zeros(difference, second_size) ^ @remainder_from(second))
+}
+
+// Returns the same as `checksum`, but divides large input among the machine's cores. The
+// runtime may allocate to start its threads, but scanning a share doesn't.
+pub fn Crc.parallel_checksum(self, bytes: [u8]) -> u64 {
+  claim @is_in_range(result)
+  claim terminates
+
+  if bytes.size <= min_share_size { return @checksum(bytes) }
+  @checksum_in_shares(bytes, max(min_share_size, bytes.size.ceil_div(max_shares)))
+}
+
+fn Crc.checksum_in_shares(self, bytes: [u8], share_size: Size) -> u64 {
+  require share_size > 0, bytes.size <= max_shares * share_size
+
+  claim @is_in_range(result)
+
+  count = bytes.size.ceil_div(share_size)
+  var remainders = [u64(0); max_shares]
+  parallel.each_index(count, k => {
+    remainders[k] = @scanner.scan(0, bytes.chunk_up_to(k, share_size))
+  })
+
+  // The shares were scanned from 0, so each just adds to what the earlier ones leave behind.
+  var remainder = @initial_remainder()
+  for k in 0..count {
+    remainder =
+      @divisor.skip_zeros(remainder, bytes.chunk_up_to(k, share_size).size) ^ remainders[k]
+  }
+
+  @checksum_from(remainder)
 }
 
 // Says whether a number fits this CRC's width, as every checksum does. Ask this of a stored

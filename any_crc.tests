@@ -170,6 +170,28 @@ test "huge uneven pieces combine the same in either grouping" (model: AnyModel, 
     == crc.combine(a, crc.combine(b, c, c_size), b_size + c_size)
 }
 
+test "shares of any size and number give the checksum of the whole" {
+  var rng = random.new(5)
+  crc = each_shape_of_crc(edit rng)
+  bytes = rng.bytes(max_shares)
+  for size in [0, 1, 100, max_shares] {
+    whole = bit_at_a_time(crc.model, bytes[..size])
+    for share_size in [1, 7, 64, 99, 100, 1000] {
+      expect crc.checksum_in_shares(bytes[..size], share_size) == whole
+    }
+  }
+}
+
+test "a parallel checksum equals a serial one on either side of each threshold" {
+  var rng = random.new(6)
+  crc = Crc.new(Model { ..narrow, width: 61, polynomial: rng.next() >> 3 })
+  most = max_shares * min_share_size
+  bytes = rng.bytes(most + 1)
+  for size in [0, 1, min_share_size, min_share_size + 1, 3 * min_share_size - 1, most, most + 1] {
+    expect crc.parallel_checksum(bytes[..size]) == crc.checksum(bytes[..size])
+  }
+}
+
 test "a number is in range only if it fits the width" {
   expect Crc.new(narrow).is_in_range(0x1f)
   expect not Crc.new(narrow).is_in_range(0x20)

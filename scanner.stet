@@ -73,6 +73,8 @@ inline fn advance_word(tables: WordTable, register: u64) -> u64 {
 
 // Returns what an aligned remainder becomes once these bytes have been divided too.
 pub fn Scanner.scan(self, remainder: u64, bytes: [u8]) -> u64 {
+  claim never allocates
+
   var register = switch_layout(remainder, @is_reflected), at: Size = 0
   if bytes.size >= 2 * row_size {
     at = bytes.size - bytes.size % row_size
