@@ -34,6 +34,29 @@ pub data Model {
   final_mask: u64,
 }
 
+// The CRC of gzip, zip, PNG and Ethernet.
+pub const crc_32: Model = Model {
+  width: 32,
+  polynomial: 0x04c1_1db7,
+  initial: 0xffff_ffff,
+  reflect_input: true,
+  reflect_output: true,
+  final_mask: 0xffff_ffff,
+}
+
+// Castagnoli's CRC, which iSCSI uses.
+pub const crc_32c: Model = Model { ..crc_32, polynomial: 0x1edc_6f41 }
+
+// The CRC of xz.
+pub const crc_64_xz: Model = Model {
+  width: 64,
+  polynomial: 0x42f0_e1eb_a9ea_3693,
+  initial: 0xffff_ffff_ffff_ffff,
+  reflect_input: true,
+  reflect_output: true,
+  final_mask: 0xffff_ffff_ffff_ffff,
+}
+
 // Why a Model was refused. Dropping the extra bits would silently compute some other CRC.
 pub type InvalidModel =
   | width_out_of_range
