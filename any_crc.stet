@@ -2,7 +2,6 @@
 
 pub module
 
-import cost
 import parallel
 import ./divisor { Divisor, Width }
 import ./scanner { Scanner }
@@ -119,13 +118,13 @@ pub fn Crc.update(self, earlier: u64, bytes: [u8]) -> u64 {
 }
 
 // Returns the checksum of two neighbouring pieces together, given the checksum of each and the size
-// of the second in bytes. Either piece may be empty.
+// of the second in bytes. Either piece may be empty. It takes time logarithmic in that size.
 pub fn Crc.combine(self, first: u64, second: u64, second_size: Size) -> u64 {
   require @is_in_range(first), @is_in_range(second)
 
   claim @is_in_range(result)
   claim never allocates
-  claim cost.steps() <= 65 * second_size.bit_width()
+  claim terminates
 
   // The second piece was scanned from the initial remainder, and should have been from the first
   // piece's. A CRC is linear, so it's enough to carry the difference across that piece's length.

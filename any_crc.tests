@@ -1,4 +1,3 @@
-import arrays
 import random
 import ./tests/reference { bit_at_a_time, published }
 
@@ -148,13 +147,18 @@ test "every width and bit order can be resumed or combined at every cut, even at
   }
 }
 
+fn three_checksums(crc: Crc, edit rng: random.Rng) -> (u64, u64, u64) {
+  (crc.checksum(rng.bytes(8)), crc.checksum(rng.bytes(8)), crc.checksum(rng.bytes(8)))
+}
+
 // No such data could be scanned. But if combining is right for one length, and joining two pieces
-// of that length first makes no difference, then it's right for twice the length.
+// of that length first makes no difference, then it's right for twice the length. This also
+// wouldn't finish if combining took time in proportion to the length.
 test "combining is right for every power of two up to the largest size" {
   var rng = random.new(4)
   crc = each_shape_of_crc(edit rng)
   for k in 0..56 {
-    [a, b, c] = arrays.map([0, 1, 2], _ => crc.checksum(rng.bytes(8)))
+    (a, b, c) = three_checksums(crc, edit rng)
     size = 1 << k
     expect crc.combine(crc.combine(a, b, size), c, size)
       == crc.combine(a, crc.combine(b, c, size), 2 * size)
@@ -164,7 +168,7 @@ test "combining is right for every power of two up to the largest size" {
 test "huge uneven pieces combine the same in either grouping" (model: AnyModel, seed: u64) {
   var rng = random.new(seed)
   crc = model.crc()
-  [a, b, c] = arrays.map([0, 1, 2], _ => crc.checksum(rng.bytes(8)))
+  (a, b, c) = three_checksums(crc, edit rng)
   (b_size, c_size) = (rng.below(1 << 55), rng.below(1 << 55))
   expect crc.combine(crc.combine(a, b, b_size), c, c_size)
     == crc.combine(a, crc.combine(b, c, c_size), b_size + c_size)

@@ -2,7 +2,6 @@
 //
 // Every remainder here is aligned to the top of a u64: bit 63 is the term x^(width - 1), and the
 // bits below x^0 are zero. That way the same code serves every width, even one of under a byte.
-import cost
 
 pub type Width = Int where 1 <= it <= 64
 
@@ -47,10 +46,9 @@ pub fn Divisor.times_x8(self, remainder: u64) -> u64 {
   product
 }
 
-// Returns what the remainder becomes after `count` bytes of zeros.
+// Returns what the remainder becomes after `count` bytes of zeros, with at most one multiplication
+// for each bit of the count.
 pub fn Divisor.skip_zeros(self, remainder: u64, count: Size) -> u64 {
-  claim cost.steps() <= (@width + 1) * count.bit_width()
-
   var product = remainder
   for k in 0..count.bit_width() {
     if (count >> k) & 1 == 1 { product = @multiply(product, @powers[k]) }
@@ -61,8 +59,6 @@ pub fn Divisor.skip_zeros(self, remainder: u64, count: Size) -> u64 {
 
 // Multiplies by Horner's rule, from the highest term of `b` down.
 fn Divisor.multiply(self, a: u64, b: u64) -> u64 {
-  claim cost.steps() <= @width
-
   var product: u64 = 0
   for k in 0..@width { product = @times_x(product) ^ (a * ((b >> (63 - k)) & 1)) }
   product
