@@ -3,7 +3,7 @@
 ## Open questions about the spec
 - "At least sixty-four" bits is taken as 1 to 64. A wider check, such as CRC-82/DARC, is refused.
 - "No allocation while scanning" is taken to cover checking bytes and combining checks. A program
-  that reads a file still needs its buffers, and its threads have to be started, once.
+  that reads a file still needs a buffer for each share, and the runtime may allocate for threads.
 
 ## Rules that must always hold
 1. I get the same check as the slow, bit-at-a-time calculation, for any width from 1 to 64, any
@@ -15,3 +15,11 @@
 5. A description that doesn't fit its width is refused, and never cut down to some other check.
 6. A gigabyte of catalogue is verified in a few seconds, and a damaged one isn't called intact,
    except by the chance that any check of that width has.
+
+## Other rules
+- The polynomial may be even or zero. Such a CRC is weak, but it's computed and combined correctly.
+- Data and the sizes given to `combine` are in whole bytes.
+- `combine` can't tell whether the size that it's given is really the second piece's.
+- The demo's `make` replaces an existing file, all at once or not at all.
+- The demo's `verify` calls a file that isn't a catalogue damaged, and gives no verdict (exit code 2)
+  on one that changes while it's read.
