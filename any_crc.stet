@@ -3,8 +3,8 @@
 pub module
 
 import parallel
-import ./divisor { Divisor, Width }
-import ./scanner { Scanner }
+import ./scanner { Scanner, switch_layout }
+import ./skipper { Skipper }
 
 must not panic
 
@@ -14,6 +14,8 @@ const max_shares = 256
 
 // This takes some 30 microseconds to scan, which is well above the cost of handing it to a thread.
 const min_share_size = 128 << 10
+
+type Width = Int where 1 <= it <= 64
 
 // Describes a CRC by the six parameters that standards and published lists give. Their usual names
 // for these are width, poly, init, refin, refout and xorout.
@@ -76,8 +78,14 @@ InvalidModel is Shown {
 
 // One kind of CRC, with its lookup tables. It never changes, so threads can share it. Build it
 // once, and as a `const` if the model is known, which puts the tables in the program.
-pub type Crc { pub readonly model: Model, divisor: Divisor, scanner: Scanner }
-  claim @divisor.width == @model.width and fits(@model.final_mask, @divisor.width)
+pub type Crc {
+  pub readonly model: Model,
+  width: Width,
+  initial_register: u64,
+  scanner: Scanner,
+  skipper: Skipper,
+}
+  claim @width == @model.width and fits(@model.final_mask, @width)
 
 pub fn Crc.new(model: Model) -> Crc fails InvalidModel {
   claim succeeds
@@ -92,8 +100,15 @@ pub fn Crc.new(model: Model) -> Crc fails InvalidModel {
   if not fits(model.initial, model.width) { fail :initial_too_wide }
   if not fits(model.final_mask, model.width) { fail :final_mask_too_wide }
 
-  divisor = Divisor.new(model.width, model.polynomial)
-  Crc { model, divisor, scanner: Scanner.new(divisor, model.reflect_input) }
+  padding = 64 - model.width
+  scanner = Scanner.new(model.polynomial <<% padding, model.reflect_input)
+  Crc {
+    model,
+    width: model.width,
+    initial_register: switch_layout(model.initial <<% padding, model.reflect_input),
+    skipper: Skipper.new(scanner),
+    scanner,
+  }
 }
 
 // Returns the CRC of the bytes, in the low `width` bits.
@@ -102,7 +117,7 @@ pub fn Crc.checksum(self, bytes: [u8]) -> u64 {
   claim never allocates
   claim terminates
 
-  @checksum_from(@scanner.scan(@initial_remainder(), bytes))
+  @checksum_from(@scanner.scan(@initial_register, bytes))
 }
 
 // Returns the checksum of some earlier bytes followed by these, given that of the earlier ones. To
@@ -114,7 +129,7 @@ pub fn Crc.update(self, earlier: u64, bytes: [u8]) -> u64 {
   claim never allocates
   claim terminates
 
-  @checksum_from(@scanner.scan(@remainder_from(earlier), bytes))
+  @checksum_from(@scanner.scan(@register_from(earlier), bytes))
 }
 
 // Returns the checksum of two neighbouring pieces together, given the checksum of each and the size
@@ -128,8 +143,8 @@ pub fn Crc.combine(self, first: u64, second: u64, second_size: Size) -> u64 {
 
   // The second piece was scanned from the initial remainder, and should have been from the first
   // piece's. A CRC is linear, so it's enough to carry the difference across that piece's length.
-  difference = @remainder_from(first) ^ @initial_remainder()
-  @checksum_from(@divisor.skip_zeros(difference, second_size) ^ @remainder_from(second))
+  difference = @register_from(first) ^ @initial_register
+  @checksum_from(@skip_zeros(difference, second_size) ^ @register_from(second))
 }
 
 // Returns the same as `checksum`, but divides large input among the machine's cores. The
@@ -148,19 +163,18 @@ fn Crc.checksum_in_shares(self, bytes: [u8], share_size: Size) -> u64 {
   claim @is_in_range(result)
 
   count = bytes.size.ceil_div(share_size)
-  var remainders = [u64(0); max_shares]
+  var registers = [u64(0); max_shares]
   parallel.each_index(count, k => {
-    remainders[k] = @scanner.scan(0, bytes.chunk_up_to(k, share_size))
+    registers[k] = @scanner.scan(0, bytes.chunk_up_to(k, share_size))
   })
 
   // The shares were scanned from 0, so each just adds to what the earlier ones leave behind.
-  var remainder = @initial_remainder()
+  var register = @initial_register
   for k in 0..count {
-    remainder =
-      @divisor.skip_zeros(remainder, bytes.chunk_up_to(k, share_size).size) ^ remainders[k]
+    register = @skip_zeros(register, bytes.chunk_up_to(k, share_size).size) ^ registers[k]
   }
 
-  @checksum_from(remainder)
+  @checksum_from(register)
 }
 
 // Says whether a number fits this CRC's width, as every checksum does. Ask this of a stored
@@ -168,24 +182,37 @@ fn Crc.checksum_in_shares(self, bytes: [u8], share_size: Size) -> u64 {
 pub fn Crc.is_in_range(self, number: u64) -> Bool {
   claim result == (number < 1 << @model.width)
 
-  fits(number, @divisor.width)
+  fits(number, @width)
 }
 
-fn fits(number: u64, width: Width) -> Bool { number <= u64.max_value() >> (64 - width) }
+fn fits(number: u64, width: Width) -> Bool { number <= all_ones(width) }
 
-fn Crc.initial_remainder(self) -> u64 { @model.initial <<% @divisor.padding() }
+fn all_ones(width: Width) -> u64 { u64.max_value() >> (64 - width) }
 
-fn Crc.checksum_from(self, remainder: u64) -> u64 {
+fn Crc.skip_zeros(self, register: u64, count: Size) -> u64 {
+  @skipper.skip_zeros(@scanner, register, count)
+}
+
+fn Crc.checksum_from(self, register: u64) -> u64 {
   claim @is_in_range(result)
 
-  @in_output_order(remainder >> @divisor.padding()) ^ @model.final_mask
+  // This takes the register's `width` bits, which are already reversed if the input's are.
+  bits = if @model.reflect_input {
+    register & all_ones(@width)
+  } else {
+    register.swap_bytes() >> (64 - @width)
+  }
+
+  @switch_bit_order(bits) ^ @model.final_mask
 }
 
-fn Crc.remainder_from(self, checksum: u64) -> u64 {
-  @in_output_order(checksum ^ @model.final_mask) <<% @divisor.padding()
+fn Crc.register_from(self, checksum: u64) -> u64 {
+  bits = @switch_bit_order(checksum ^ @model.final_mask)
+  if @model.reflect_input { bits } else { (bits <<% (64 - @width)).swap_bytes() }
 }
 
-// Reverses the low `width` bits if the model says to. Doing this twice undoes it.
-fn Crc.in_output_order(self, bits: u64) -> u64 {
-  if @model.reflect_output { bits.reverse_bits() >> @divisor.padding() } else { bits }
+// Takes the low `width` bits from the input's order to the output's, or back. They seldom differ.
+fn Crc.switch_bit_order(self, bits: u64) -> u64 {
+  if @model.reflect_input == @model.reflect_output { return bits }
+  bits.reverse_bits() >> (64 - @width)
 }

@@ -165,6 +165,20 @@ test "combining is right for every power of two up to the largest size" {
   }
 }
 
+// Each of these sizes has a power of its own, so this ties each to the one before it.
+test "combining is right for every digit in every place of a size, in base 32" {
+  var rng = random.new(7)
+  crc = each_shape_of_crc(edit rng)
+  (a, b, c) = three_checksums(crc, edit rng)
+  for place in 0..11 {
+    unit = 1 << (5 * place)
+    for digit in 1..32 {
+      expect crc.combine(crc.combine(a, b, digit * unit), c, unit)
+        == crc.combine(a, crc.combine(b, c, unit), (digit + 1) * unit)
+    }
+  }
+}
+
 test "huge uneven pieces combine the same in either grouping" (model: AnyModel, seed: u64) {
   var rng = random.new(seed)
   crc = model.crc()
