@@ -5,6 +5,7 @@ pub module
 import parallel
 import ./scanner { Scanner, switch_layout }
 import ./skipper { Skipper }
+import ./wide_scanner { WideScanner }
 
 must not panic
 
@@ -83,6 +84,7 @@ pub type Crc {
   width: Width,
   initial_register: u64,
   scanner: Scanner,
+  wide_scanner: WideScanner,
   skipper: Skipper,
 }
   claim @width == @model.width and fits(@model.final_mask, @width)
@@ -106,6 +108,7 @@ pub fn Crc.new(model: Model) -> Crc fails InvalidModel {
     model,
     width: model.width,
     initial_register: switch_layout(model.initial <<% padding, model.reflect_input),
+    wide_scanner: WideScanner.new(scanner, model.width),
     skipper: Skipper.new(scanner),
     scanner,
   }
@@ -117,7 +120,7 @@ pub fn Crc.checksum(self, bytes: [u8]) -> u64 {
   claim never allocates
   claim terminates
 
-  @checksum_from(@scanner.scan(@initial_register, bytes))
+  @checksum_from(@scan(@initial_register, bytes))
 }
 
 // Returns the checksum of some earlier bytes followed by these, given that of the earlier ones. To
@@ -129,7 +132,7 @@ pub fn Crc.update(self, earlier: u64, bytes: [u8]) -> u64 {
   claim never allocates
   claim terminates
 
-  @checksum_from(@scanner.scan(@register_from(earlier), bytes))
+  @checksum_from(@scan(@register_from(earlier), bytes))
 }
 
 // Returns the checksum of two neighbouring pieces together, given the checksum of each and the size
@@ -164,9 +167,7 @@ fn Crc.checksum_in_shares(self, bytes: [u8], share_size: Size) -> u64 {
 
   count = bytes.size.ceil_div(share_size)
   var registers = [u64(0); max_shares]
-  parallel.each_index(count, k => {
-    registers[k] = @scanner.scan(0, bytes.chunk_up_to(k, share_size))
-  })
+  parallel.each_index(count, k => { registers[k] = @scan(0, bytes.chunk_up_to(k, share_size)) })
 
   // The shares were scanned from 0, so each just adds to what the earlier ones leave behind.
   var register = @initial_register
@@ -188,6 +189,10 @@ pub fn Crc.is_in_range(self, number: u64) -> Bool {
 fn fits(number: u64, width: Width) -> Bool { number <= all_ones(width) }
 
 fn all_ones(width: Width) -> u64 { u64.max_value() >> (64 - width) }
+
+fn Crc.scan(self, register: u64, bytes: [u8]) -> u64 {
+  @wide_scanner.scan(@scanner, register, bytes)
+}
 
 fn Crc.skip_zeros(self, register: u64, count: Size) -> u64 {
   @skipper.skip_zeros(@scanner, register, count)

@@ -69,8 +69,17 @@ test "a checksum equals the bit-at-a-time one" (model: AnyModel, bytes: List<u8>
 test "every width and bit order equals the bit-at-a-time checksum at every short length" {
   var rng = random.new(1)
   crc = each_shape_of_crc(edit rng)
-  bytes = rng.bytes(136)  // This is past four rows, so rows, words and bytes meet in every way.
+  bytes = rng.bytes(264)  // This is past four rows, so rows, words and bytes meet in every way.
   for size in 0..=bytes.size {
+    expect crc.checksum(bytes[..size]) == bit_at_a_time(crc.model, bytes[..size])
+  }
+}
+
+test "every width and bit order equals the bit-at-a-time checksum around the ends of blocks" {
+  var rng = random.new(8)
+  crc = each_shape_of_crc(edit rng)
+  bytes = rng.bytes(1600)
+  for size in [511, 512, 513, 519, 575, 576, 577, 1023, 1024, 1025, 1100, 1536, 1600] {
     expect crc.checksum(bytes[..size]) == bit_at_a_time(crc.model, bytes[..size])
   }
 }
@@ -96,10 +105,10 @@ test "polynomials with no terms, one term or all terms work like any other" {
     final_mask: 0,
   }.crc()
 
-  bytes = rng.bytes(150)
+  bytes = rng.bytes(each(150, 1300))
   whole = bit_at_a_time(crc.model, bytes)
   expect crc.checksum(bytes) == whole
-  expect crc.combine(crc.checksum(bytes[..39]), crc.checksum(bytes[39..]), 111) == whole
+  expect crc.combine(crc.checksum(bytes[..39]), crc.checksum(bytes[39..]), bytes.size - 39) == whole
 }
 
 test "updating piece by piece gives the checksum of the whole" (

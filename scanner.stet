@@ -7,53 +7,65 @@
 // A register is made from an *aligned* number, which has its highest term in bit 63 and zeros below
 // x^0. That way the same code serves every width, even one of under a byte.
 
-// Each step has to wait for the last one's lookups, so long input is dealt out a word at a time to
-// several registers, whose steps the processor overlaps. Four are over twice as fast as one, and
-// more gain next to nothing.
-const lane_count = 4
-const row_size = 8 * lane_count
+// Each step has to wait for the last one's lookups, so longer input is dealt out a word at a time
+// to several registers, whose steps the processor overlaps. Four would be enough for that, but
+// wide_scanner.stet needs the table for a row of eight.
+const lane_count = 8
+pub const row_size = 8 * lane_count
 
-// Says what each value of one of a register's bytes turns into, some number of bytes later.
-type ByteTable = [u64; 256]
+// Item [k][v] says what a register turns into some words later, if its byte k is v and the others
+// are zero. A CRC is linear, so the entries for a register's eight bytes can be XORed.
+type WordTable = [[u64; 256]; 8]
 
-// Has a table for each of a register's bytes. A CRC is linear, so their entries can be XORed.
-type WordTable = [ByteTable; 8]
+// Says the same of each of a register's bits, which is enough to make any such table.
+pub type Images = [u64; 64]
 
 pub type Scanner { pub readonly is_reflected: Bool, one_word: WordTable, one_row: WordTable }
 
 pub fn Scanner.new(aligned_polynomial: u64, is_reflected: Bool) -> Scanner {
-  var one_byte: ByteTable = [0; 256]
-  for byte in 0..256 {
-    var remainder = switch_layout(u64(byte), is_reflected)
-    for _ in 0..8 {
-      remainder = (remainder <<% 1) ^ (aligned_polynomial * (remainder >> 63))
-    }
-
-    one_byte[byte] = switch_layout(remainder, is_reflected)
+  // A word of zeros turns x^k into x^(k + 64), modulo the polynomial. For x^0, that's the
+  // polynomial without its top term.
+  var images: Images = [0; 64], power = aligned_polynomial
+  for k in 0..64 {
+    bit = if is_reflected { 63 - k } else { k ^ 56 }  // This is where `switch_layout` puts bit k.
+    images[bit] = switch_layout(power, is_reflected)
+    power = (power <<% 1) ^ (aligned_polynomial * (power >> 63))
   }
 
-  Scanner {
-    is_reflected,
-    one_word: word_table(one_byte, 8),
-    one_row: word_table(one_byte, row_size),
+  one_word = word_table(images)
+  for _ in 1..lane_count {
+    for edit image in images { image = advance(one_word, image) }
   }
+
+  Scanner { is_reflected, one_word, one_row: word_table(images) }
 }
 
-// Builds the table that moves a register `distance` bytes ahead.
-fn word_table(one_byte: ByteTable, distance: Size) -> WordTable {
-  require distance >= 8
-
-  var tables: WordTable = [[0; 256]; 8]
-  for byte in 0..256 {
-    // The register's byte k takes k steps to become the lowest, which leaves it `distance - k`.
-    var register = u64(byte)
-    for k in reverse 0..distance {
-      register = one_byte[u8.wrap(register)] ^ (register >> 8)
-      if k < 8 { tables[k][byte] = register }
+fn word_table(images: Images) -> WordTable {
+  var table: WordTable = [[0; 256]; 8]
+  for k in 0..8 {
+    for bit in 0..8 {
+      for lower in 0..1 << bit {
+        table[k][(1 << bit) + lower] = table[k][lower] ^ images[8 * k + bit]
+      }
     }
   }
 
-  tables
+  table
+}
+
+// Returns what each of a register's bits turns into after some words of zeros.
+pub fn Scanner.images_after(self, word_count: Size) -> Images {
+  var images: Images = [0; 64]
+  for bit in 0..64 { images[bit] = u64(1) << bit }
+  for _ in 0..word_count / lane_count {
+    for edit image in images { image = @skip_row(image) }
+  }
+
+  for _ in 0..word_count % lane_count {
+    for edit image in images { image = @skip_word(image) }
+  }
+
+  images
 }
 
 // Turns an aligned number into a register, or a register back into an aligned number.
@@ -61,14 +73,23 @@ pub fn switch_layout(bits: u64, is_reflected: Bool) -> u64 {
   if is_reflected { bits.reverse_bits() } else { bits.swap_bytes() }
 }
 
-inline fn advance(tables: WordTable, register: u64) -> u64 {
+inline fn advance(table: WordTable, register: u64, byte_count: Size = 8) -> u64 {
+  require byte_count <= 8
+
   var advanced: u64 = 0
-  for k in 0..8 { advanced ^= tables[k][u8.wrap(register >> (8 * k))] }
+  for k in 0..byte_count { advanced ^= table[k][u8.wrap(register >> (8 * k))] }
   advanced
 }
 
 // Returns what a register becomes after eight bytes of zeros.
 pub inline fn Scanner.skip_word(self, register: u64) -> u64 { advance(@one_word, register) }
+
+// Returns what a register becomes after a row of zeros, if only its low `byte_count` bytes are set.
+pub inline fn Scanner.skip_row(self, register: u64, byte_count: Size = 8) -> u64 {
+  require byte_count <= 8
+
+  advance(@one_row, register, byte_count)
+}
 
 // Returns what a register becomes once these bytes have been divided too.
 pub fn Scanner.scan(self, start: u64, bytes: [u8]) -> u64 {

@@ -1,0 +1,14 @@
+test "a plane has one byte of every word in a block" (rows: [[u64; 8]; 8]) {
+  var block = List<u8>()
+  for row in rows { block.extend(row_of(row)) }
+  planes = planes_of(block)
+  for j in 0..8 {
+    for r in 0..8 {
+      for k in 0..8 {
+        expect planes[j][k].le_bytes()[r] == rows[r][k].le_bytes()[j]
+      }
+    }
+  }
+
+  expect transpose(planes) == rows
+}
