@@ -12,6 +12,10 @@ import ./scanner { Scanner, row_size }
 const group_size = 16
 const group_count = row_size / group_size
 
+// The processor fetches memory ahead of the reads in each page, but not past that page's end.
+const page_size = 4096
+const window_size = 8 * page_size
+
 // Item [j][i] says what each value of a word's nibble i adds to byte j of a later register.
 type BlockTable = [[Row; 16]; 8]
 
@@ -90,12 +94,29 @@ simd fn scan_blocks<n>(wide: WideScanner, scanner: Scanner, start: u64, bytes: [
 
   var registers = [[u8(0); row_size]; n]
   for end in first_size..=bytes.size by block_size {
+    fetch_ahead(bytes, end - first_size)
     block = if end <= block_size { padded[..block_size] } else { bytes[end - block_size..end] }
     table = if end < bytes.size { wide.onward[..] } else { wide.gathering[..] }
     registers = step(table, registers, block)
   }
 
   merge_lanes(scanner, registers)
+}
+
+// Asks for the bytes that come after the block at `at`. That goes on past the end of the input,
+// which is harmless, since a caller's next piece is often there.
+inline fn fetch_ahead(bytes: [u8], at: Size) {
+  for r in 0..8 { bytes.prefetch(at + page_size + row_size * r) }
+
+  // Memory is nearly half again as fast when several pages are read side by side. So each block
+  // also asks for a row from every page of the next window. For short input, that's too much of a
+  // guess.
+  if bytes.size >= window_size {
+    next_window = at - at % window_size + window_size
+    for page in 0..8 {
+      bytes.prefetch(next_window + page_size * page + at % window_size / 8)
+    }
+  }
 }
 
 // XORs each lane's word of the block into its register, and moves that ahead as the table says.
