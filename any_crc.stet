@@ -13,7 +13,7 @@ must not panic
 // shares.
 const max_shares = 256
 
-// This takes some 30 microseconds to scan, which is well above the cost of handing it to a thread.
+// This takes 5 to 15 microseconds to scan, which still repays the cost of handing it to a thread.
 const min_share_size = 128 << 10
 
 type Width = Int where 1 <= it <= 64

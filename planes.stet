@@ -11,6 +11,8 @@ pub const block_size = 8 * row_size
 // It's one vector with AVX-512, and two with AVX2.
 pub type Row = [u8; row_size]
 
+pub type Planes = [Row; 8]
+
 type Gap = Int where it == 1 or it == 2 or it == 4
 
 // Turns rows of `n` words into planes, or planes into rows.
@@ -19,13 +21,16 @@ pub inline fn transpose<n>(rows: [[u64; n]; 8]) -> [[u64; n]; 8] {
 }
 
 // Transposes a block of input. It has quicker ways to do two of the exchanges.
-pub inline fn planes_of(block: [u8]) -> [[u64; 8]; 8] {
+pub inline fn planes_of(block: [u8]) -> Planes {
   require block.size == block_size
 
-  exchange(exchange_halves(load_and_exchange_bytes(block)), 2)
+  words = exchange(exchange_halves(load_and_exchange_bytes(block)), 2)
+  var planes: Planes = [[0; row_size]; 8]
+  for j in 0..8 { planes[j] = row_of(words[j]) }
+  planes
 }
 
-pub inline fn row_of(words: [u64; 8]) -> Row {
+inline fn row_of(words: [u64; 8]) -> Row {
   var row = [u8(0); row_size]
   for k in 0..8 { row.store_le64(8 * k, words[k]) }
   row

@@ -4,11 +4,11 @@ test "a plane has one byte of every word in a block" (rows: [[u64; 8]; 8]) {
   planes = planes_of(block)
   for j in 0..8 {
     for r in 0..8 {
-      for k in 0..8 {
-        expect planes[j][k].le_bytes()[r] == rows[r][k].le_bytes()[j]
-      }
+      for k in 0..8 { expect planes[j][8 * k + r] == rows[r][k].le_bytes()[j] }
     }
+
+    expect row_of(transpose(rows)[j]) == planes[j]
   }
 
-  expect transpose(planes) == rows
+  expect transpose(transpose(rows)) == rows
 }

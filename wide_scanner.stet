@@ -5,7 +5,7 @@
 // nibbles, in a table of 16 bytes. So a block is turned into eight *planes*, where plane j has byte
 // j of every lane. Each nibble of a word then has a table for each plane of the register, and a
 // narrow CRC has fewer planes to work out.
-import ./planes { Row, block_size, planes_of, row_of, transpose }
+import ./planes { Planes, Row, block_size, planes_of, transpose }
 import ./scanner { Scanner, row_size }
 
 // A row's lanes are looked up in *groups*, and each group reads its own part of a table.
@@ -15,6 +15,8 @@ const group_count = row_size / group_size
 // The processor fetches memory ahead of the reads in each page, but not past that page's end.
 const page_size = 4096
 const window_size = 8 * page_size
+
+const no_input = [u8(0); block_size]
 
 // Item [j][i] says what each value of a word's nibble i adds to byte j of a later register.
 type BlockTable = [[Row; 16]; 8]
@@ -92,18 +94,20 @@ simd fn scan_blocks<n>(wide: WideScanner, scanner: Scanner, start: u64, bytes: [
   padded[padding..padding + block_size].copy_from(bytes[..block_size])
   padded.store_le64(padding, start ^ bytes.load_le64(0))
 
-  var registers = [[u8(0); row_size]; n]
-  for end in first_size..=bytes.size by block_size {
-    fetch_ahead(bytes, end - first_size)
-    block = if end <= block_size { padded[..block_size] } else { bytes[end - block_size..end] }
-    table = if end < bytes.size { wide.onward[..] } else { wide.gathering[..] }
-    registers = step(table, registers, block)
+  // The last step is in the loop too, so that the machine code has just one copy of a step.
+  var registers = planes_of(padded[..block_size])
+  for at in first_size..=bytes.size by block_size {
+    fetch_ahead(bytes, at - first_size)
+    has_more = at + block_size <= bytes.size
+    table = if has_more { wide.onward[..] } else { wide.gathering[..] }
+    block = if has_more { bytes[at..at + block_size] } else { no_input[..] }
+    registers = step<n>(table, registers, block)
   }
 
-  merge_lanes(scanner, registers)
+  merge_lanes<n>(scanner, registers)
 }
 
-// Asks for the bytes that come after the block at `at`. That goes on past the end of the input,
+// Asks for the bytes that come after those at `at`. That goes on past the end of the input,
 // which is harmless, since a caller's next piece is often there.
 inline fn fetch_ahead(bytes: [u8], at: Size) {
   for r in 0..8 { bytes.prefetch(at + page_size + row_size * r) }
@@ -119,26 +123,20 @@ inline fn fetch_ahead(bytes: [u8], at: Size) {
   }
 }
 
-// XORs each lane's word of the block into its register, and moves that ahead as the table says.
-inline fn step<n>(table: [[Row; 16]], registers: [Row; n], block: [u8]) -> [Row; n] {
+// Moves each lane's register ahead as the table says, and XORs in its word of the block.
+inline fn step<n>(table: [[Row; 16]], registers: Planes, block: [u8]) -> Planes {
   require n <= 8, table.size == 8, block.size == block_size
 
-  words = planes_of(block)
-  var nibbles = [[u8(0); row_size]; 16]
-  for j in 0..8 {
-    var plane = row_of(words[j])
-    if j < n {
-      for k in 0..row_size { plane[k] ^= registers[j][k] }
-    }
-
-    for k in 0..row_size { nibbles[2 * j][k] = plane[k] & 15 }
-    for k in 0..row_size { nibbles[2 * j + 1][k] = plane[k] >> 4 }
-  }
-
-  var advanced = [[u8(0); row_size]; n]
-  for j in 0..n {
-    for i in 0..16 {
-      for k in 0..row_size { advanced[j][k] ^= look_up(table[j][i], k, nibbles[i][k]) }
+  var advanced = planes_of(block)
+  for i in 0..8 {
+    var low = [u8(0); row_size], high = [u8(0); row_size]
+    for k in 0..row_size { low[k] = registers[i][k] & 15 }
+    for k in 0..row_size { high[k] = registers[i][k] >> 4 }
+    for j in 0..n {
+      for k in 0..row_size {
+        advanced[j][k] ^= look_up(table[j][2 * i], k, low[k])
+          ^ look_up(table[j][2 * i + 1], k, high[k])
+      }
     }
   }
 
@@ -154,7 +152,7 @@ inline fn look_up(table: Row, lane: Size, nibble: u8) -> u8 {
 }
 
 // Adds up the lanes that the gathering table has left, as one register at the end of the block.
-inline fn merge_lanes<n>(scanner: Scanner, registers: [Row; n]) -> u64 {
+inline fn merge_lanes<n>(scanner: Scanner, registers: Planes) -> u64 {
   require n <= 8
 
   var sums = [[u64(0); 2]; 8]
