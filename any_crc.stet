@@ -190,6 +190,12 @@ fn fits(number: u64, width: Width) -> Bool { number <= all_ones(width) }
 
 fn all_ones(width: Width) -> u64 { u64.max_value() >> (64 - width) }
 
+fn top_bits(word: u64, width: Width) -> u64 {
+  claim fits(result, width)
+
+  word >> (64 - width)
+}
+
 fn Crc.scan(self, register: u64, bytes: [u8]) -> u64 {
   @wide_scanner.scan(@scanner, register, bytes)
 }
@@ -205,10 +211,19 @@ fn Crc.checksum_from(self, register: u64) -> u64 {
   bits = if @model.reflect_input {
     register & all_ones(@width)
   } else {
-    register.swap_bytes() >> (64 - @width)
+    top_bits(register.swap_bytes(), @width)
   }
 
-  @switch_bit_order(bits) ^ @model.final_mask
+  output = @switch_bit_order(bits)
+  prove fits(bits, @width)
+  proof xor_fits(output, @model.final_mask, @width)
+  output ^ @model.final_mask
+}
+
+proof fn xor_fits(a: u64, b: u64, width: Width) {
+  require fits(a, width), fits(b, width)
+
+  claim fits(a ^ b, width) by bits
 }
 
 fn Crc.register_from(self, checksum: u64) -> u64 {
@@ -218,6 +233,8 @@ fn Crc.register_from(self, checksum: u64) -> u64 {
 
 // Takes the low `width` bits from the input's order to the output's, or back. They seldom differ.
 fn Crc.switch_bit_order(self, bits: u64) -> u64 {
+  claim if fits(bits, @width) { fits(result, @width) }
+
   if @model.reflect_input == @model.reflect_output { return bits }
-  bits.reverse_bits() >> (64 - @width)
+  top_bits(bits.reverse_bits(), @width)
 }
