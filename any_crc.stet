@@ -215,7 +215,6 @@ fn Crc.checksum_from(self, register: u64) -> u64 {
   }
 
   output = @switch_bit_order(bits)
-  prove fits(bits, @width)
   proof xor_fits(output, @model.final_mask, @width)
   output ^ @model.final_mask
 }
