@@ -1,4 +1,4 @@
-// A test runs a parallel loop in order, so this script checks a gigabyte on real threads, against
+// A test runs a parallel loop in order, so this program checks a gigabyte on real threads, against
 // the standard library's CRCs.
 import any_crc { Crc, Model }
 import crc as standard
