@@ -4,6 +4,11 @@
 - "At least sixty-four" bits is taken as 1 to 64. A wider check, such as CRC-82/DARC, is refused.
 - "No allocation while scanning" is taken to cover checking bytes and combining checks. A program
   that reads a file still needs a buffer for each share, and the runtime may allocate for threads.
+- "Table-driven" and "eight bytes per step" are taken as the method, which tuning has to keep. Long
+  input is scanned in many lanes at once, and each lane takes eight bytes per step from tables.
+  Carry-less multiplication instructions would be another method, so they aren't used.
+- "A few seconds" for a gigabyte is taken to be for a native, optimized build. Development builds
+  and JavaScript have no vector instructions, and take from half a minute to three minutes a core.
 
 ## Rules that must always hold
 1. I get the same check as the slow, bit-at-a-time calculation, for any width from 1 to 64, any
