@@ -70,7 +70,7 @@ AVX-512. The figures in brackets are for a build with `--no-avx512`, which uses 
 | CRC-7/MMC | 57 (97) | 15 (25) | 59 (96) | 95 (131) |
 
 The time depends on the width, and not on the polynomial or the bit order. An `update` of eight bytes
-takes about 18 ns, and a `combine` at most 300 ns. bench/sizes.stet times such small calls.
+takes about 18 ns, and a `combine` up to about 300 ns. bench/sizes.stet times such small calls.
 
 Long input needs vector instructions to be fast. Without them it's far slower: about 40 MB/s for
 CRC-64 in `stet run`, `stet test` and other development builds, and 6 MB/s in JavaScript.
