@@ -1,8 +1,10 @@
-// Checks every width against the standard library's CRCs. Those go up to 64 bits with the lowest
-// bit first, and 32 with the highest.
+// Checks every width and bit order against the standard library's CRCs. With the highest bit first,
+// those stop at 32 bits, so wider ones are checked against the bit-at-a-time calculation. So are
+// the published models, such as CRC-64/ECMA-182.
 import any_crc { Crc, Model }
 import crc as standard
 import random
+import /tests/reference { bit_at_a_time, published }
 
 fn main() {
   var rng = random.new(1)
@@ -20,12 +22,17 @@ fn main() {
 
     low = standard.Crc64.of(model.polynomial.reverse_bits() >> padding)
     compare(model, bytes, piece => low.update_raw(model.initial.reverse_bits() >> padding, piece))
-    if width > 32 { continue }
 
-    high = standard.HighCrc.of(u32(model.polynomial), width)
     unreflected = Model { ..model, reflect_input: false, reflect_output: false }
-    compare(unreflected, bytes, piece => u64(high.update_raw(u32(model.initial), piece)))
+    if width <= 32 {
+      high = standard.HighCrc.of(u32(model.polynomial), width)
+      compare(unreflected, bytes, piece => u64(high.update_raw(u32(model.initial), piece)))
+    } else {
+      compare(unreflected, bytes, piece => bit_at_a_time(unreflected, piece))
+    }
   }
+
+  for (model, _) in published() { compare(model, bytes, piece => bit_at_a_time(model, piece)) }
 }
 
 // Tries every size up to four of the scanner's blocks, from starts of every alignment, and a long
