@@ -3,6 +3,7 @@
 pub module
 
 import parallel
+import ./division { Divisor }
 import ./scanner { Scanner, switch_layout }
 import ./skipper { Skipper }
 import ./wide_scanner { WideScanner }
@@ -103,7 +104,11 @@ pub fn Crc.new(model: Model) -> Crc fails InvalidModel {
   if not fits(model.final_mask, model.width) { fail :final_mask_too_wide }
 
   padding = 64 - model.width
-  scanner = Scanner.new(model.polynomial <<% padding, model.reflect_input)
+  scanner = Scanner.new(Divisor {
+    polynomial: model.polynomial <<% padding,
+    is_reflected: model.reflect_input,
+  })
+
   Crc {
     model,
     width: model.width,
