@@ -4,6 +4,8 @@
 // That takes three *exchanges*, in any order. The one with a gap of g pairs each row with the one g
 // further on. It cuts their words into pieces of g bytes, and swaps the first row's odd pieces with
 // the second's even ones.
+part proofs/planes
+
 import ./scanner { row_size }
 
 pub const block_size = 8 * row_size
@@ -17,34 +19,102 @@ type Gap = Int where it == 1 or it == 2 or it == 4
 
 // Turns rows of `n` words into planes, or planes into rows.
 pub inline fn transpose<n>(rows: [[u64; n]; 8]) -> [[u64; n]; 8] {
-  exchange(exchange(exchange(rows, 1), 2), 4)
+  claim every k in 0..n {
+    every j in 0..8 {
+      every r in 0..8 { byte_of(result[j][k], r) == byte_of(rows[r][k], j) }
+    }
+  }
+
+  bytes = exchange(rows, 1)
+  pairs = exchange(bytes, 2)
+  halves = exchange(pairs, 4)
+  prove every k in 0..n {
+    every j in 0..8 {
+      every r in 0..8 { byte_of(halves[j][k], r) == byte_of(rows[r][k], j) }
+    }
+  } by {
+    exchanges_transpose(rows, bytes, pairs, halves, k, j, r)
+  }
+
+  halves
 }
+
+// Says where in a block a lane's word is. A lane is the same place in each of the planes.
+pub spec fn word_at(lane: Int) -> Int { row_size * (lane % 8) + 8 * (lane / 8) }
 
 // Transposes a block of input. It has quicker ways to do two of the exchanges.
 pub inline fn planes_of(block: [u8]) -> Planes {
   require block.size == block_size
 
-  words = exchange(exchange_halves(load_and_exchange_bytes(block)), 2)
+  claim every j in 0..8 {
+    every lane in 0..row_size { result[j][lane] == block[word_at(lane) + j] }
+  }
+
+  bytes = load_and_exchange_bytes(block)
+  halves = exchange_halves(bytes)
+  words = exchange(halves, 2)
   var planes: Planes = [[0; row_size]; 8]
-  for j in 0..8 { planes[j] = row_of(words[j]) }
+  for j in 0..8 {
+    invariant every i in 0..j {
+      every lane in 0..row_size { planes[i][lane] == block[word_at(lane) + i] }
+    }
+
+    prove every lane in 0..row_size {
+      byte_of(words[j][lane / 8], lane % 8) == block[word_at(lane) + j]
+    } by {
+      block_is_transposed(block, bytes, halves, words, lane / 8, j, lane % 8)
+    }
+
+    planes[j] = row_of(words[j])
+  }
+
   planes
 }
 
 inline fn row_of(words: [u64; 8]) -> Row {
+  claim every at in 0..row_size { result[at] == byte_of(words[at / 8], at % 8) }
+
   var row = [u8(0); row_size]
-  for k in 0..8 { row.store_le64(8 * k, words[k]) }
+  for k in 0..8 {
+    invariant every at in 0..8 * k { row[at] == byte_of(words[at / 8], at % 8) }
+
+    row.store_le64(8 * k, words[k])
+  }
+
   row
 }
 
 inline fn exchange<n>(rows: [[u64; n]; 8], gap: Gap) -> [[u64; n]; 8] {
+  claim every r in 0..8 {
+    every k in 0..n { is_exchanged(result[r][k], rows, r, k, gap) }
+  }
+
   var out = [[u64(0); n]; 8]
   for r in 0..8 {
+    invariant every i in 0..r {
+      every k in 0..n { is_exchanged(out[i][k], rows, i, k, gap) }
+    }
+
     if r & gap == 0 {
       for k in 0..n {
+        invariant every i in 0..r {
+          every c in 0..n { is_exchanged(out[i][c], rows, i, c, gap) }
+        }
+
+        invariant every c in 0..k { is_exchanged(out[r][c], rows, r, c, gap) }
+
+        proof blending_exchanges(rows, r, k, gap)
         out[r][k] = blend(rows[r][k], rows[r ^ gap][k] <<% (8 * gap), gap)
       }
     } else {
       for k in 0..n {
+        invariant every i in 0..r {
+          every c in 0..n { is_exchanged(out[i][c], rows, i, c, gap) }
+        }
+
+        invariant every c in 0..k { is_exchanged(out[r][c], rows, r, c, gap) }
+
+        proof blending_exchanges(rows, r, k, gap)
         out[r][k] = blend(rows[r ^ gap][k] >> (8 * gap), rows[r][k], gap)
       }
     }
@@ -68,11 +138,26 @@ inline fn blend(even: u64, odd: u64, gap: Gap) -> u64 {
 inline fn load_and_exchange_bytes(block: [u8]) -> [[u64; 8]; 8] {
   require block.size == block_size
 
+  claim every r in 0..8 {
+    every k in 0..8 { is_loaded(result[r][k], block, r, k) }
+  }
+
   var out = [[u64(0); 8]; 8]
   for r in 0..8 {
+    invariant every i in 0..r {
+      every k in 0..8 { is_loaded(out[i][k], block, i, k) }
+    }
+
     first = row_size * (r - r % 2) + r % 2
     second = first + row_size - 1
     for k in 0..8 {
+      invariant every i in 0..r {
+        every c in 0..8 { is_loaded(out[i][c], block, i, c) }
+      }
+
+      invariant every c in 0..k { is_loaded(out[r][c], block, r, c) }
+
+      proof loading_exchanges(block, r, k, first + 8 * k, second + 8 * k)
       out[r][k] = blend(block.load_le64(first + 8 * k), block.load_le64(second + 8 * k), 1)
     }
   }
@@ -82,20 +167,45 @@ inline fn load_and_exchange_bytes(block: [u8]) -> [[u64; 8]; 8] {
 
 // The exchange with a gap of 4. Moving whole halves of words takes one shuffle for each row.
 inline fn exchange_halves(rows: [[u64; 8]; 8]) -> [[u64; 8]; 8] {
+  claim every r in 0..8 {
+    every k in 0..8 { is_exchanged(result[r][k], rows, r, k, 4) }
+  }
+
   var out = [[u64(0); 8]; 8]
   for r in 0..8 {
-    (first, second) = (row_of(rows[r % 4]), row_of(rows[r % 4 + 4]))
-    var row = [u8(0); row_size]
-    for half in 0..16 {
-      at = 8 * (half / 2) + (r & 4)
-      row.store_le32(
-        4 * half,
-        if half % 2 == 0 { first.load_le32(at) } else { second.load_le32(at) },
-      )
+    invariant every i in 0..r {
+      every k in 0..8 { is_exchanged(out[i][k], rows, i, k, 4) }
     }
 
-    for k in 0..8 { out[r][k] = row.load_le64(8 * k) }
+    row = interleave_halves(row_of(rows[r % 4]), row_of(rows[r % 4 + 4]), r & 4)
+    for k in 0..8 {
+      invariant every i in 0..r {
+        every c in 0..8 { is_exchanged(out[i][c], rows, i, c, 4) }
+      }
+
+      invariant every c in 0..k { is_exchanged(out[r][c], rows, r, c, 4) }
+
+      proof interleaving_exchanges(rows, r, k, row)
+      out[r][k] = row.load_le64(8 * k)
+    }
   }
 
   out
+}
+
+// Makes each word from half of the first row's and half of the second's, starting at byte `from`.
+inline fn interleave_halves(first: Row, second: Row, from: Size) -> Row {
+  require from <= 4
+
+  claim every at in 0..row_size { result[at] == interleaved(first, second, from, at) }
+
+  var row = [u8(0); row_size]
+  for half in 0..16 {
+    invariant every at in 0..4 * half { row[at] == interleaved(first, second, from, at) }
+
+    at = 8 * (half / 2) + from
+    row.store_le32(4 * half, if half % 2 == 0 { first.load_le32(at) } else { second.load_le32(at) })
+  }
+
+  row
 }
