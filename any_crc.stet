@@ -89,6 +89,7 @@ pub type Crc {
   skipper: Skipper,
 }
   claim @width == @model.width and fits(@model.final_mask, @width)
+  claim @wide_scanner.divisor == @scanner.divisor
 
 pub fn Crc.new(model: Model) -> Crc fails InvalidModel {
   claim succeeds

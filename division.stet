@@ -51,6 +51,10 @@ pub spec fn low_bits(count: Int) -> u64 {
   if count == 64 { u64.max_value() } else { ~(u64.max_value() <<% count) }
 }
 
+pub proof fn xor_regroups(a: u64, b: u64, c: u64, d: u64) {
+  claim (a ^ b) ^ (c ^ d) == (a ^ c) ^ (b ^ d) by bits
+}
+
 pub proof fn layout_is_linear(a: u64, b: u64, is_reflected: Bool) {
   claim switched(a ^ b, is_reflected)
     == switched(a, is_reflected) ^ switched(b, is_reflected) by bits
@@ -235,4 +239,66 @@ pub proof fn word_goes_in(divisor: Divisor, register: u64, bytes: [u8], from: In
   pieces_follow(divisor, register, bytes[from..at], bytes[at..at + 8])
   loaded_word_has_bytes(bytes, at)
   bytes_go_in_together(divisor, earlier, bytes[at..at + 8], bytes.load_le64(at))
+}
+
+// Says whether the polynomial is no more than `width` bits wide.
+pub spec fn Divisor.fits(self, width: Int) -> Bool {
+  0 <= width <= 64 and @polynomial & low_bits(64 - width) == 0
+}
+
+// Says whether a register has nothing past its low `count` bytes.
+pub spec fn fits_bytes(register: u64, count: Int) -> Bool {
+  0 <= count <= 8 and register & low_bits(8 * count) == register
+}
+
+proof fn shifts_clear_padding(polynomial: u64, aligned: u64, count: Int, padding: Int) {
+  require 0 <= padding <= 64, padding <= count, polynomial & low_bits(padding) == 0
+
+  claim shifted(polynomial, aligned, count) & low_bits(padding) == 0
+
+  if padding > 0 {
+    prove polynomial & low_bits(padding - 1) == 0 by bits
+    shifts_clear_padding(polynomial, aligned, count - 1, padding - 1)
+    shift_clears_a_bit(polynomial, shifted(polynomial, aligned, count - 1), padding)
+  }
+}
+
+proof fn shift_clears_a_bit(polynomial: u64, aligned: u64, padding: Int) {
+  require 1 <= padding <= 64,
+    polynomial & low_bits(padding) == 0,
+    aligned & low_bits(padding - 1) == 0
+
+  claim times_x(polynomial, aligned) & low_bits(padding) == 0
+
+  unfold times_x(polynomial, aligned)
+  prove (aligned <<% 1) & low_bits(padding) == 0 by bits
+  mask_keeps_zeros(aligned <<% 1, polynomial, low_bits(padding))
+}
+
+pub proof fn mask_keeps_zeros(a: u64, b: u64, mask: u64) {
+  require a & mask == 0, b & mask == 0
+
+  claim (a ^ b) & mask == 0 by bits
+}
+
+// Whatever a register held, a word later it's no wider than the polynomial.
+pub proof fn zeros_leave_it_narrow(divisor: Divisor, register: u64, count: Int, byte_count: Int) {
+  require count >= 8, divisor.fits(8 * byte_count)
+
+  claim fits_bytes(divisor.after_zeros(register, count), byte_count)
+
+  (aligned, padding) = (switched(register, divisor.is_reflected), 64 - 8 * byte_count)
+  shifts_clear_padding(divisor.polynomial, aligned, 8 * count, padding)
+  padding_is_high_bytes(
+    shifted(divisor.polynomial, aligned, 8 * count),
+    divisor.is_reflected,
+    byte_count,
+  )
+  unfold divisor.after_zeros(register, count)
+}
+
+proof fn padding_is_high_bytes(aligned: u64, is_reflected: Bool, byte_count: Int) {
+  require 0 <= byte_count <= 8, aligned & low_bits(64 - 8 * byte_count) == 0
+
+  claim fits_bytes(switched(aligned, is_reflected), byte_count) by bits
 }

@@ -5,8 +5,11 @@
 // nibbles, in a table of 16 bytes. So a block is turned into eight *planes*, where plane j has byte
 // j of every lane. Each nibble of a word then has a table for each plane of the register, and a
 // narrow CRC has fewer planes to work out.
-import ./planes { Planes, Row, block_size, planes_of, transpose }
-import ./scanner { Scanner, row_size }
+part proofs/wide_scanner
+
+import ./division { Divisor, fits_bytes }
+import ./planes { Planes, Row, block_size, planes_of, transpose, word_at }
+import ./scanner { Images, Scanner, are_images, row_size }
 
 // A row's lanes are looked up in *groups*, and each group reads its own part of a table.
 const group_size = 16
@@ -21,7 +24,20 @@ const no_input = [u8(0); block_size]
 // Item [j][i] says what each value of a word's nibble i adds to byte j of a later register.
 type BlockTable = [[Row; 16]; 8]
 
+// Says how many words a table moves each group's registers ahead.
+type Distances = [Size; group_count]
+
+const onward_distances: Distances = [block_size / 8; group_count]
+const gathering_distances: Distances = [7, 5, 3, 1]
+
+spec fn is_block_table(table: [[Row; 16]], divisor: Divisor, distances: Distances) -> Bool {
+  opaque
+
+  table.size == 8 and has_groups(table, divisor, distances, group_count)
+}
+
 pub type WideScanner {
+  pub readonly divisor: ProofOnly<Divisor>,
   // How many of a register's low bytes the CRC's width takes. The others are always zero.
   plane_count: Int,
   // Moves each lane on to its word of the next block.
@@ -30,32 +46,67 @@ pub type WideScanner {
   // that row's end, so that the groups can be added together.
   gathering: BlockTable,
 }
+  claim @divisor.fits(8 * @plane_count)
+  claim is_block_table(@onward, @divisor, onward_distances)
+  claim is_block_table(@gathering, @divisor, gathering_distances)
 
 pub fn WideScanner.new(scanner: Scanner, width: Int) -> WideScanner {
+  proved require scanner.divisor.fits(width)
+  claim result.divisor == scanner.divisor
+
+  proof fits_whole_bytes(scanner.divisor, width)
   WideScanner {
+    divisor: scanner.divisor,
     plane_count: width.ceil_div(8),
-    onward: block_table(scanner, [block_size / 8; group_count]),
-    gathering: block_table(scanner, [7, 5, 3, 1]),
+    onward: block_table(scanner, onward_distances),
+    gathering: block_table(scanner, gathering_distances),
   }
 }
 
-// Builds the table that moves each group's registers ahead by its own distance, in words.
-fn block_table(scanner: Scanner, distances: [Size; group_count]) -> BlockTable {
+fn block_table(scanner: Scanner, distances: Distances) -> BlockTable {
+  claim is_block_table(result, scanner.divisor, distances)
+
+  spec divisor = scanner.divisor
   var table: BlockTable = [[[0; row_size]; 16]; 8]
   for group, distance in distances {
+    invariant has_groups(table, divisor, distances, group)
+
     images = scanner.images_after(distance)
     for nibble in 0..16 {
-      var entries = [[u64(0); 2]; 8]
-      for value in 0..16 {
-        for bit in 0..4 {
-          if (value >> bit) & 1 == 1 { entries[value % 8][value / 8] ^= images[4 * nibble + bit] }
+      invariant has_groups(table, divisor, distances, group)
+      invariant every j in 0..8 {
+        every i in 0..nibble {
+          has_entries(table[j][i], divisor, distances, j, i, group + 1)
         }
       }
 
-      for j, plane in transpose(entries) {
-        for k in 0..2 {
-          table[j][nibble].store_le64(group_size * group + 8 * k, plane[k])
+      entries = nibble_entries(images, nibble, scanner.divisor, proof_only(distance))
+      planes = transpose(entries)
+      for j in 0..8 {
+        invariant has_groups(table, divisor, distances, group)
+        invariant every p in 0..8 {
+          every i in 0..nibble {
+            has_entries(table[p][i], divisor, distances, p, i, group + 1)
+          }
         }
+
+        invariant every p in 0..j {
+          has_entries(table[p][nibble], divisor, distances, p, nibble, group + 1)
+        }
+
+        spec before = table[j][nibble]
+        store_group(edit table[j][nibble], group, planes[j])
+        proof group_is_added(
+          before,
+          table[j][nibble],
+          divisor,
+          distances,
+          j,
+          nibble,
+          group,
+          entries,
+          planes[j],
+        )
       }
     }
   }
@@ -63,8 +114,56 @@ fn block_table(scanner: Scanner, distances: [Size; group_count]) -> BlockTable {
   table
 }
 
-// Returns the same as `scanner.scan`, where that's the scanner that this was made from.
+// Returns what each value of a nibble turns into, in two columns of eight.
+inline fn nibble_entries(
+  images: Images,
+  nibble: Size,
+  divisor: ProofOnly<Divisor>,
+  distance: ProofOnly<Int>,
+) -> [[u64; 2]; 8] {
+  require nibble < 16
+
+  proved require are_images(images, divisor, 8 * distance)
+  claim every value in 0..16 {
+    result[value % 8][value / 8] == nibble_entry(divisor, distance, nibble, value)
+  }
+
+  var entries = [[u64(0); 2]; 8]
+  for value in 0..16 {
+    invariant every v in 0..value {
+      entries[v % 8][v / 8] == nibble_entry(divisor, distance, nibble, v)
+    }
+
+    var entry: u64 = 0
+    for bit in 0..4 {
+      invariant entry == image_sum(images, nibble, value, bit)
+
+      if (value >> bit) & 1 == 1 { entry ^= images[4 * nibble + bit] }
+    }
+
+    proof images_add_up(images, divisor, distance, nibble, value)
+    entries[value % 8][value / 8] = entry
+  }
+
+  entries
+}
+
+inline fn store_group(edit row: Row, group: Size, words: [u64; 2]) {
+  require group < group_count
+
+  claim every at in 0..group_size * group { row[at] == (old row)[at] }
+  claim every value in 0..16 {
+    row[group_size * group + value] == byte_of(words[value / 8], value % 8)
+  }
+
+  row.store_le64(group_size * group, words[0])
+  row.store_le64(group_size * group + 8, words[1])
+}
+
+// Returns the same as `scanner.scan`.
 pub fn WideScanner.scan(self, scanner: Scanner, start: u64, bytes: [u8]) -> u64 {
+  proved require scanner.divisor == @divisor
+  claim result == @divisor.after(start, bytes)
   claim never allocates
 
   if bytes.size < block_size { return scanner.scan(start, bytes) }
@@ -73,6 +172,7 @@ pub fn WideScanner.scan(self, scanner: Scanner, start: u64, bytes: [u8]) -> u64 
   odd_size = bytes.size % block_size
   lead = if odd_size < row_size { odd_size } else { 0 }
   register = if lead > 0 { scanner.scan(start, bytes[..lead]) } else { start }
+  proof scan_goes_on(@divisor, start, bytes, lead, bytes.size)
   match @plane_count {
     1 => scan_blocks<1>(self, scanner, register, bytes[lead..])
     2 => scan_blocks<2>(self, scanner, register, bytes[lead..])
@@ -86,6 +186,9 @@ pub fn WideScanner.scan(self, scanner: Scanner, start: u64, bytes: [u8]) -> u64 
 simd fn scan_blocks<n>(wide: WideScanner, scanner: Scanner, start: u64, bytes: [u8]) -> u64 {
   require n <= 8, bytes.size >= block_size, (bytes.size - 1) % block_size + 1 >= 8
 
+  proved require scanner.divisor == wide.divisor, wide.divisor.fits(8 * n)
+  claim result == wide.divisor.after(start, bytes)
+
   // Leading zeros leave a register of zero as it is, so they can fill up the first block. Copying a
   // whole block's worth of bytes after them is quicker than copying a number that varies.
   first_size = (bytes.size - 1) % block_size + 1
@@ -96,12 +199,37 @@ simd fn scan_blocks<n>(wide: WideScanner, scanner: Scanner, start: u64, bytes: [
 
   // The last step is in the loop too, so that the machine code has just one copy of a step.
   var registers = planes_of(padded[..block_size])
+  proof first_block_goes_in(
+    wide.divisor,
+    start,
+    bytes[..first_size],
+    padded[..block_size],
+    registers,
+  )
   for at in first_size..=bytes.size by block_size {
+    invariant (bytes.size - at) % block_size == 0
+    invariant if at <= bytes.size {
+      merged(wide.divisor, registers, 64) == wide.divisor.after(start, bytes[..at])
+    } else {
+      gathered(wide.divisor, registers, 8) == wide.divisor.after(start, bytes)
+        and are_narrow(registers, n)
+    }
+
+    spec before = registers
     fetch_ahead(bytes, at - first_size)
     has_more = at + block_size <= bytes.size
     table = if has_more { wide.onward[..] } else { wide.gathering[..] }
     block = if has_more { bytes[at..at + block_size] } else { no_input[..] }
     registers = step<n>(table, registers, block)
+    proof {
+      if has_more {
+        block_goes_in(wide.divisor, table, n, start, bytes, at, before, registers)
+      } else {
+        lanes_are_gathered(wide.divisor, table, n, block, before, registers)
+        prove bytes[..at] == bytes
+        prove gathered(wide.divisor, registers, 8) == wide.divisor.after(start, bytes)
+      }
+    }
   }
 
   merge_lanes<n>(scanner, registers)
@@ -127,13 +255,37 @@ inline fn fetch_ahead(bytes: [u8], at: Size) {
 inline fn step<n>(table: [[Row; 16]], registers: Planes, block: [u8]) -> Planes {
   require n <= 8, table.size == 8, block.size == block_size
 
+  claim has_sums(result, table, n, registers, block, 8)
+
   var advanced = planes_of(block)
   for i in 0..8 {
+    invariant has_sums(advanced, table, n, registers, block, i)
+
     var low = [u8(0); row_size], high = [u8(0); row_size]
     for k in 0..row_size { low[k] = registers[i][k] & 15 }
     for k in 0..row_size { high[k] = registers[i][k] >> 4 }
     for j in 0..n {
+      invariant every p in 0..8 {
+        every lane in 0..row_size {
+          advanced[p][lane] == lane_sum(
+            table,
+            registers,
+            block,
+            p,
+            lane,
+            if p < j { i + 1 } else if p < n { i } else { 0 },
+          )
+        }
+      }
+
+      spec before = advanced
       for k in 0..row_size {
+        invariant every p in 0..8 { p == j or advanced[p] == before[p] }
+        invariant every lane in 0..row_size {
+          advanced[j][lane]
+            == lane_sum(table, registers, block, j, lane, if lane < k { i + 1 } else { i })
+        }
+
         advanced[j][k] ^= look_up(table[j][2 * i], k, low[k])
           ^ look_up(table[j][2 * i + 1], k, high[k])
       }
@@ -155,22 +307,69 @@ inline fn look_up(table: Row, lane: Size, nibble: u8) -> u8 {
 inline fn merge_lanes<n>(scanner: Scanner, registers: Planes) -> u64 {
   require n <= 8
 
+  proved require scanner.divisor.fits(8 * n), are_narrow(registers, n)
+  claim result == gathered(scanner.divisor, registers, 8)
+
+  // Each row now has one register for its last word, and one for the word after that.
+  rows = add_groups<n>(registers)
+  var last = rows[0][0], after = rows[0][1]
+  proof zeros_keep_zero(scanner.divisor, row_size)
+  for r in 1..8 {
+    invariant scanner.divisor.after_zeros(last, 8) ^ after
+      == gathered(scanner.divisor, registers, r)
+    invariant fits_bytes(last, n) and fits_bytes(after, n)
+
+    proof row_is_gathered(scanner.divisor, n, last, after, rows[r][0], rows[r][1])
+    last = scanner.skip_row(last, n) ^ rows[r][0]
+    after = scanner.skip_row(after, n) ^ rows[r][1]
+  }
+
+  scanner.skip_word(last) ^ after
+}
+
+inline fn add_groups<n>(registers: Planes) -> [[u64; 2]; 8] {
+  require n <= 8
+
+  proved require are_narrow(registers, n)
+  claim every r in 0..8 {
+    every k in 0..2 {
+      result[r][k] == group_sum(registers, 8 * k + r, group_count) and fits_bytes(result[r][k], n)
+    }
+  }
+
   var sums = [[u64(0); 2]; 8]
   for j in 0..n {
+    invariant every p in 0..8 {
+      every k in 0..2 {
+        sums[p][k] == plane_sum(registers[p], k, if p < j { group_count } else { 0 })
+      }
+    }
+
     for group in 0..group_count {
+      invariant every p in 0..8 {
+        every k in 0..2 {
+          sums[p][k] == plane_sum(
+            registers[p],
+            k,
+            if p < j { group_count } else if p == j { group } else { 0 },
+          )
+        }
+      }
+
       for k in 0..2 {
         sums[j][k] ^= registers[j].load_le64(group_size * group + 8 * k)
       }
     }
   }
 
-  // Each row now has one register for its last word, and one for the word after that.
   rows = transpose(sums)
-  var last = rows[0][0], after = rows[0][1]
-  for r in 1..8 {
-    last = scanner.skip_row(last, n) ^ rows[r][0]
-    after = scanner.skip_row(after, n) ^ rows[r][1]
+  prove every r in 0..8 {
+    every k in 0..2 {
+      rows[r][k] == group_sum(registers, 8 * k + r, group_count) and fits_bytes(rows[r][k], n)
+    }
+  } by {
+    groups_add_up(registers, n, r, k, rows[r][k])
   }
 
-  scanner.skip_word(last) ^ after
+  rows
 }
