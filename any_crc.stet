@@ -2,6 +2,8 @@
 
 pub module
 
+part definition, proofs/any_crc
+
 import parallel
 import ./division { Divisor }
 import ./scanner { Scanner, switch_layout }
@@ -88,8 +90,9 @@ pub type Crc {
   wide_scanner: WideScanner,
   skipper: Skipper,
 }
-  claim @width == @model.width and fits(@model.final_mask, @width)
-  claim @wide_scanner.divisor == @scanner.divisor
+  claim @width == @model.width and is_valid(@model)
+  claim @scanner.divisor == divisor_of(@model) and @wide_scanner.divisor == @scanner.divisor
+  claim @initial_register == register_of(@model, @model.initial)
 
 pub fn Crc.new(model: Model) -> Crc fails InvalidModel {
   claim succeeds
@@ -105,6 +108,7 @@ pub fn Crc.new(model: Model) -> Crc fails InvalidModel {
   if not fits(model.final_mask, model.width) { fail :final_mask_too_wide }
 
   padding = 64 - model.width
+  proof divisor_fits(model)
   scanner = Scanner.new(Divisor {
     polynomial: model.polynomial <<% padding,
     is_reflected: model.reflect_input,
@@ -122,10 +126,12 @@ pub fn Crc.new(model: Model) -> Crc fails InvalidModel {
 
 // Returns the CRC of the bytes, in the low `width` bits.
 pub fn Crc.checksum(self, bytes: [u8]) -> u64 {
+  claim result == crc_of(@model, bytes)
   claim @is_in_range(result)
   claim never allocates
   claim terminates
 
+  proof register_gives_crc(@model, bytes)
   @checksum_from(@scan(@initial_register, bytes))
 }
 
@@ -134,11 +140,22 @@ pub fn Crc.checksum(self, bytes: [u8]) -> u64 {
 pub fn Crc.update(self, earlier: u64, bytes: [u8]) -> u64 {
   require @is_in_range(earlier)
 
+  claim every piece: List<u8> {
+    if earlier == crc_of(@model, piece) { result == crc_of(@model, piece + bytes) }
+  }
+
   claim @is_in_range(result)
   claim never allocates
   claim terminates
 
-  @checksum_from(@scan(@register_from(earlier), bytes))
+  checksum = @checksum_from(@scan(@register_from(earlier), bytes))
+  prove every piece: List<u8> {
+    if earlier == crc_of(@model, piece) { checksum == crc_of(@model, piece + bytes) }
+  } by {
+    updating_goes_on(@model, piece, bytes)
+  }
+
+  checksum
 }
 
 // Returns the checksum of two neighbouring pieces together, given the checksum of each and the size
@@ -203,6 +220,8 @@ fn top_bits(word: u64, width: Width) -> u64 {
 }
 
 fn Crc.scan(self, register: u64, bytes: [u8]) -> u64 {
+  claim result == @scanner.divisor.after(register, bytes)
+
   @wide_scanner.scan(@scanner, register, bytes)
 }
 
@@ -211,6 +230,7 @@ fn Crc.skip_zeros(self, register: u64, count: Size) -> u64 {
 }
 
 fn Crc.checksum_from(self, register: u64) -> u64 {
+  claim result == output_of(@model, remainder_in(@model, register))
   claim @is_in_range(result)
 
   // This takes the register's `width` bits, which are already reversed if the input's are.
@@ -221,23 +241,23 @@ fn Crc.checksum_from(self, register: u64) -> u64 {
   }
 
   output = @switch_bit_order(bits)
+  proof output_is_in_order(@model, register)
   proof xor_fits(output, @model.final_mask, @width)
   output ^ @model.final_mask
 }
 
-proof fn xor_fits(a: u64, b: u64, width: Width) {
-  require fits(a, width), fits(b, width)
-
-  claim fits(a ^ b, width) by bits
-}
-
 fn Crc.register_from(self, checksum: u64) -> u64 {
+  proved require @is_in_range(checksum)
+  claim result == register_of(@model, remainder_behind(@model, checksum))
+
+  proof input_is_in_order(@model, checksum)
   bits = @switch_bit_order(checksum ^ @model.final_mask)
   if @model.reflect_input { bits } else { (bits <<% (64 - @width)).swap_bytes() }
 }
 
 // Takes the low `width` bits from the input's order to the output's, or back. They seldom differ.
 fn Crc.switch_bit_order(self, bits: u64) -> u64 {
+  claim result == reordered(@model, bits)
   claim if fits(bits, @width) { fits(result, @width) }
 
   if @model.reflect_input == @model.reflect_output { return bits }
