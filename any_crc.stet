@@ -91,7 +91,8 @@ pub type Crc {
   skipper: Skipper,
 }
   claim @width == @model.width and is_valid(@model)
-  claim @scanner.divisor == divisor_of(@model) and @wide_scanner.divisor == @scanner.divisor
+  claim @scanner.divisor == divisor_of(@model)
+  claim @wide_scanner.divisor == @scanner.divisor and @skipper.divisor == @scanner.divisor
   claim @initial_register == register_of(@model, @model.initial)
 
 pub fn Crc.new(model: Model) -> Crc fails InvalidModel {
