@@ -164,6 +164,16 @@ pub fn Crc.update(self, earlier: u64, bytes: [u8]) -> u64 {
 pub fn Crc.combine(self, first: u64, second: u64, second_size: Size) -> u64 {
   require @is_in_range(first), @is_in_range(second)
 
+  claim every left: List<u8> {
+    every right: List<u8> {
+      if first == crc_of(@model, left)
+          and second == crc_of(@model, right)
+          and second_size == right.size {
+        result == crc_of(@model, left + right)
+      }
+    }
+  }
+
   claim @is_in_range(result)
   claim never allocates
   claim terminates
@@ -171,12 +181,26 @@ pub fn Crc.combine(self, first: u64, second: u64, second_size: Size) -> u64 {
   // The second piece was scanned from the initial remainder, and should have been from the first
   // piece's. A CRC is linear, so it's enough to carry the difference across that piece's length.
   difference = @register_from(first) ^ @initial_register
-  @checksum_from(@skip_zeros(difference, second_size) ^ @register_from(second))
+  checksum = @checksum_from(@skip_zeros(difference, second_size) ^ @register_from(second))
+  prove every left: List<u8> {
+    every right: List<u8> {
+      if first == crc_of(@model, left)
+          and second == crc_of(@model, right)
+          and second_size == right.size {
+        checksum == crc_of(@model, left + right)
+      }
+    }
+  } by {
+    combining_joins(@model, left, right)
+  }
+
+  checksum
 }
 
 // Returns the same as `checksum`, but divides large input among the machine's cores. The
 // runtime may allocate to start its threads, but scanning a share doesn't.
 pub fn Crc.parallel_checksum(self, bytes: [u8]) -> u64 {
+  claim result == crc_of(@model, bytes)
   claim @is_in_range(result)
   claim terminates
 
@@ -187,18 +211,31 @@ pub fn Crc.parallel_checksum(self, bytes: [u8]) -> u64 {
 fn Crc.checksum_in_shares(self, bytes: [u8], share_size: Size) -> u64 {
   require share_size > 0, bytes.size <= max_shares * share_size
 
+  claim result == crc_of(@model, bytes)
   claim @is_in_range(result)
 
+  spec divisor = @scanner.divisor
   count = bytes.size.ceil_div(share_size)
   var registers = [u64(0); max_shares]
-  parallel.each_index(count, k => { registers[k] = @scan(0, bytes.chunk_up_to(k, share_size)) })
+  parallel.each_index(count, k => {
+    invariant every i in 0..k {
+      registers[i] == divisor.after(0, share_of(bytes, share_size, i))
+    }
+
+    registers[k] = @scan(0, bytes.chunk_up_to(k, share_size))
+  })
 
   // The shares were scanned from 0, so each just adds to what the earlier ones leave behind.
   var register = @initial_register
   for k in 0..count {
+    invariant register == register_after(@model, bytes[..share_start(bytes, share_size, k)])
+
+    proof share_joins(@model, bytes, share_size, k)
     register = @skip_zeros(register, bytes.chunk_up_to(k, share_size).size) ^ registers[k]
   }
 
+  prove share_start(bytes, share_size, count) == bytes.size
+  proof register_gives_crc(@model, bytes)
   @checksum_from(register)
 }
 
@@ -227,6 +264,8 @@ fn Crc.scan(self, register: u64, bytes: [u8]) -> u64 {
 }
 
 fn Crc.skip_zeros(self, register: u64, count: Size) -> u64 {
+  claim result == @scanner.divisor.after_zeros(register, count)
+
   @skipper.skip_zeros(@scanner, register, count)
 }
 

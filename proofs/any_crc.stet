@@ -2,7 +2,8 @@
 part of any_crc
 
 import ../division {
-  low_bits, layout_is_linear, layout_switches_back, pieces_follow, shifted, switched, times_x,
+  low_bits, layout_is_linear, layout_switches_back, pieces_follow, scan_goes_on, start_separates,
+  zeros_are_linear, shifted, switched, times_x,
 }
 
 spec fn is_valid(model: Model) -> Bool {
@@ -252,4 +253,57 @@ proof fn updating_goes_on(model: Model, first: [u8], second: [u8]) {
   register_gives_crc(model, first)
   register_gives_crc(model, first + second)
   pieces_follow(divisor_of(model), register_of(model, model.initial), first, second)
+}
+
+proof fn combining_joins(model: Model, left: [u8], right: [u8]) {
+  require is_valid(model)
+
+  spec first = register_of(model, remainder_behind(model, crc_of(model, left)))
+  spec second = register_of(model, remainder_behind(model, crc_of(model, right)))
+  spec initial = register_of(model, model.initial)
+  spec divisor = divisor_of(model)
+  claim output_of(
+    model,
+    remainder_in(model, divisor.after_zeros(first ^ initial, right.size) ^ second),
+  ) == crc_of(model, left + right)
+
+  register_gives_crc(model, right)
+  updating_goes_on(model, left, right)
+  start_separates(divisor, first, right)
+  start_separates(divisor, initial, right)
+  zeros_are_linear(divisor, first, initial, right.size)
+  xor_cancels(
+    divisor.after_zeros(first, right.size),
+    divisor.after_zeros(initial, right.size),
+    divisor.after(0, right),
+  )
+}
+
+proof fn xor_cancels(a: u64, b: u64, c: u64) { claim (a ^ b) ^ (b ^ c) == a ^ c by bits }
+
+spec fn share_start(bytes: [u8], share_size: Size, k: Int) -> Int {
+  require k >= 0
+
+  min(k * share_size, bytes.size)
+}
+
+spec fn share_of(bytes: [u8], share_size: Size, k: Int) -> [u8] {
+  require k >= 0
+
+  bytes[share_start(bytes, share_size, k)..share_start(bytes, share_size, k + 1)]
+}
+
+proof fn share_joins(model: Model, bytes: [u8], share_size: Size, k: Int) {
+  require is_valid(model), k >= 0
+
+  spec start = share_start(bytes, share_size, k)
+  spec end = share_start(bytes, share_size, k + 1)
+  spec share = share_of(bytes, share_size, k)
+  spec divisor = divisor_of(model)
+  claim register_after(model, bytes[..end])
+    == divisor.after_zeros(register_after(model, bytes[..start]), share.size)
+      ^ divisor.after(0, share)
+
+  scan_goes_on(divisor, register_of(model, model.initial), bytes, start, end)
+  start_separates(divisor, register_after(model, bytes[..start]), share)
 }
