@@ -174,6 +174,13 @@ pub fn Crc.combine(self, first: u64, second: u64, second_size: Size) -> u64 {
     }
   }
 
+  // It multiplies at most once for every five bits of the size, and takes no more steps through the
+  // tables than that. A multiplication's loops have fixed counts.
+  claim skipper.multiply.calls.size <= second_size.bit_width().ceil_div(5)
+  claim scanner.advance.calls.size <= second_size.bit_width().ceil_div(5)
+  claim never uses Scanner.scan
+  claim never uses WideScanner.scan
+
   claim @is_in_range(result)
   claim never allocates
   claim terminates
