@@ -7,8 +7,13 @@
 - "Table-driven" and "eight bytes per step" are taken as the method, which tuning has to keep. Long
   input is scanned in many lanes at once, and each lane takes eight bytes per step from tables.
   Carry-less multiplication instructions would be another method, so they aren't used.
-- "A few seconds" for a gigabyte is taken to be for a native, optimized build. Development builds
-  and JavaScript have no vector instructions, and take from half a minute to three minutes a core.
+- "A few seconds" for a gigabyte is taken to hold for any native build of a program that imports
+  the package, even under `stet run`. It can't for a development build inside this project, such as
+  the demo's: `has_vectors()` is true there, as in an optimized one, so the vector code is emulated.
+- A caller's plain `stet build` looks just like `stet run` to a package, so the two have to scan the
+  same way. Both get the scalar lanes, which keeps the rule above but makes that plain build about
+  three times slower than its release. `always_use_vectors` makes the other choice. Is that the
+  right default?
 
 ## Rules that must always hold
 1. I get the same check as the slow, bit-at-a-time calculation, for any width from 1 to 64, any

@@ -85,6 +85,7 @@ InvalidModel is Shown {
 pub type Crc {
   pub readonly model: Model,
   width: Width,
+  always_uses_vectors: Bool,
   initial_register: u64,
   scanner: Scanner,
   wide_scanner: WideScanner,
@@ -95,7 +96,10 @@ pub type Crc {
   claim @wide_scanner.divisor == @scanner.divisor and @skipper.divisor == @scanner.divisor
   claim @initial_register == register_of(@model, @model.initial)
 
-pub fn Crc.new(model: Model) -> Crc fails InvalidModel {
+// Builds the tables. Long input is scanned with vector instructions if the build offers them to
+// this package, as a release does. A plain `stet build` has them but doesn't offer them, so to time
+// one, pass `always_use_vectors: true`. That makes `stet run` and JavaScript far slower.
+pub fn Crc.new(model: Model, always_use_vectors: Bool = false) -> Crc fails InvalidModel {
   claim succeeds
     == (1 <= model.width <= 64
       and [model.polynomial, model.initial, model.final_mask].all(
@@ -118,6 +122,7 @@ pub fn Crc.new(model: Model) -> Crc fails InvalidModel {
   Crc {
     model,
     width: model.width,
+    always_uses_vectors: always_use_vectors,
     initial_register: switch_layout(model.initial <<% padding, model.reflect_input),
     wide_scanner: WideScanner.new(scanner, model.width),
     skipper: Skipper.new(scanner),
@@ -266,8 +271,16 @@ fn top_bits(word: u64, width: Width) -> u64 {
 
 fn Crc.scan(self, register: u64, bytes: [u8]) -> u64 {
   claim result == @scanner.divisor.after(register, bytes)
+  claim never panics
+  claim terminates
 
-  @wide_scanner.scan(@scanner, register, bytes)
+  // Where vectors have to be emulated, the wide scanner is over ten times slower than the plain
+  // one. A release only takes its branch if it can prove the claims above.
+  if has_vectors() or @always_uses_vectors {
+    @wide_scanner.scan(@scanner, register, bytes)
+  } else {
+    @scanner.scan(register, bytes)
+  }
 }
 
 fn Crc.skip_zeros(self, register: u64, count: Size) -> u64 {

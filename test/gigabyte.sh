@@ -10,11 +10,33 @@ sky="$folder/sky"
 made=$("$PROGRAM" make "$sky" --stars 67108901)
 intact="intact: 67,108,901 stars, checksum ${made##* }"
 
-# $PROGRAM may be a development build, which has no vector instructions, so time an optimized one.
-# That takes under a second, so the limit only catches a change that's many times slower.
+# The slowest build takes about two seconds, so this only catches a change that's many times slower.
+verifies_in_time() {
+  test "$(timeout 10 "$1" verify "$sky")" = "$intact"
+  test "$(STET_CORES=1 timeout 10 "$1" verify "$sky")" = "$intact"
+}
+
+# $PROGRAM may be a development build, and inside this project those emulate the vector code.
 stet build src/catalogue/main.stet -o "$folder/catalogue"
-test "$(timeout 10 "$folder/catalogue" verify "$sky")" = "$intact"
-test "$(STET_CORES=1 timeout 10 "$folder/catalogue" verify "$sky")" = "$intact"
+verifies_in_time "$folder/catalogue"
+
+# The same demo, as a program that imports the package. Its development build is what `stet run`
+# makes. Its release has to prove the scanners' claims again, without this project's proofs/found.
+package=$(pwd)
+stet new "$folder/caller" tool empty
+for name in main stars; do
+  sed 's|^import any_crc|import stars/any_crc|' "src/catalogue/$name.stet" \
+    > "$folder/caller/src/$name.stet"
+done
+(
+  cd "$folder/caller"
+  stet add "$package" stars/any_crc
+  stet needs --fix
+  stet build --dev -o "$folder/development"
+  stet build -o "$folder/plain"
+  stet release
+)
+for build in development plain caller/out/main; do verifies_in_time "$folder/$build"; done
 
 # This is the top byte of a star's distance, which is always 0.
 printf '\001' | dd of="$sky" bs=1 seek=$((8 + 16 * 50000000 + 11)) conv=notrunc 2>/dev/null

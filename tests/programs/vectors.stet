@@ -38,7 +38,7 @@ fn main() {
 // Tries every size up to four of the scanner's blocks, from starts of every alignment, and a long
 // one.
 fn compare(model: Model, bytes: [u8], expected: fn([u8]) -> u64) {
-  crc = Crc.new(model)
+  crc = Crc.new(model, always_use_vectors: true)
   for size in 0..=2048 {
     piece = bytes[size % 67..][..size]
     if crc.checksum(piece) != expected(piece) { panic("{model} differs on {size} bytes") }
