@@ -51,6 +51,8 @@ pub spec fn low_bits(count: Int) -> u64 {
   if count == 64 { u64.max_value() } else { ~(u64.max_value() <<% count) }
 }
 
+pub proof fn xor_associates(a: u64, b: u64, c: u64) { claim (a ^ b) ^ c == a ^ (b ^ c) by bits }
+
 pub proof fn xor_regroups(a: u64, b: u64, c: u64, d: u64) {
   claim (a ^ b) ^ (c ^ d) == (a ^ c) ^ (b ^ d) by bits
 }
@@ -209,6 +211,8 @@ pub proof fn bytes_go_in_together(divisor: Divisor, register: u64, bytes: [u8], 
     k = bytes.size - 1
     bytes_go_in_together(divisor, register, bytes[..k], word)
     byte_joins(divisor, register, word, k)
+    unfold divisor.after(register, bytes)
+    prove byte_of(word, k) == bytes[k] and low_bits(8 * k + 8) == low_bits(8 * bytes.size)
   }
 }
 

@@ -357,6 +357,24 @@ inline fn add_groups<n>(registers: Planes) -> [[u64; 2]; 8] {
       }
 
       for k in 0..2 {
+        invariant every p in 0..8 {
+          every c in 0..2 {
+            sums[p][c] == plane_sum(
+              registers[p],
+              c,
+              if p < j {
+                group_count
+              } else if p > j {
+                0
+              } else if c < k {
+                group + 1
+              } else {
+                group
+              },
+            )
+          }
+        }
+
         sums[j][k] ^= registers[j].load_le64(group_size * group + 8 * k)
       }
     }

@@ -209,6 +209,8 @@ proof fn byte_goes_in(model: Model, remainder: u64, byte: u8) {
   prove waiting(byte, model.reflect_input, 8) == 0 by bits
   layout_is_linear(register_of(model, remainder), u64(byte), model.reflect_input)
   layout_switches_back(aligned(model, remainder), model.reflect_input)
+  prove switched(register, model.reflect_input)
+    == aligned(model, remainder) ^ switched(u64(byte), model.reflect_input)
   unfold divisor_of(model).after_zeros(register, 1)
 }
 

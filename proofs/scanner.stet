@@ -2,8 +2,8 @@
 part of scanner
 
 import ../division {
-  no_zeros, shifts_add, short_shift, start_separates, times_x, zeros_add, zeros_are_linear,
-  zeros_keep_zero, zeros_move_bytes_down,
+  no_zeros, shifts_add, short_shift, start_separates, times_x, xor_associates, zeros_add,
+  zeros_are_linear, zeros_keep_zero, zeros_move_bytes_down,
 }
 
 // XORs the entries for a register's low `count` bytes.
@@ -247,6 +247,28 @@ proof fn tail_starts(divisor: Divisor, register: u64, size: Int) {
   unfold tail_so_far(divisor, register, [], size)
 }
 
+proof fn next_low_byte(register: u64, k: Int) {
+  require 0 <= k < 8
+
+  spec byte = u64(byte_of(register, k)) <<% (8 * k)
+  claim register & low_bits(8 * (k + 1)) == (register & low_bits(8 * k)) ^ byte by bits
+  claim byte & low_bits(8 * k) == 0 and byte >> (8 * k) == u64(byte_of(register, k)) by bits
+}
+
+proof fn byte_is_met(divisor: Divisor, register: u64, tail: [u8], k: Int) {
+  require 0 <= k < tail.size < 8
+
+  spec met = divisor.after(register & low_bits(8 * k), tail[..k])
+  claim divisor.after(register & low_bits(8 * (k + 1)), tail[..k + 1])
+    == divisor.after_zeros(met ^ u64(byte_of(register, k) ^ tail[k]), 1)
+
+  (byte, input) = (byte_of(register, k), tail[k])
+  next_low_byte(register, k)
+  high_bytes_wait(divisor, register & low_bits(8 * k), u64(byte) <<% (8 * k), tail[..k])
+  prove u64(byte ^ input) == u64(byte) ^ u64(input)
+  xor_associates(met, u64(byte), u64(input))
+}
+
 proof fn tail_goes_on(divisor: Divisor, register: u64, tail: [u8], k: Int) {
   require 0 <= k < tail.size < 8
 
@@ -257,26 +279,13 @@ proof fn tail_goes_on(divisor: Divisor, register: u64, tail: [u8], k: Int) {
   left = tail.size - k
   met = divisor.after(register & low_bits(8 * k), tail[..k])
   value = u64(byte_of(register, k) ^ tail[k])
-  prove divisor.after(register & low_bits(8 * k + 8), tail[..k + 1])
-      == divisor.after_zeros(met ^ value, 1) by {
-    prove register & low_bits(8 * k + 8)
-      == (register & low_bits(8 * k)) ^ (u64(byte_of(register, k)) <<% (8 * k)) by bits
-    high_bytes_wait(
-      divisor,
-      register & low_bits(8 * k),
-      u64(byte_of(register, k)) <<% (8 * k),
-      tail[..k],
-    )
-    prove met ^ ((u64(byte_of(register, k)) <<% (8 * k)) >> (8 * k)) ^ u64(tail[k])
-      == met ^ value by bits
-  }
-
+  byte_is_met(divisor, register, tail, k)
   zeros_add(divisor, met ^ value, 1, left - 1)
   zeros_are_linear(divisor, met, value, left)
   entry_is_late_byte(divisor, 8 - left, byte_of(register, k) ^ tail[k])
   (a, b, c) =
     (register >> (8 * tail.size), divisor.after_zeros(met, left), divisor.after_zeros(value, left))
-  prove a ^ (b ^ c) == a ^ b ^ c by bits
+  xor_associates(a, b, c)
   unfold tail_so_far(divisor, register, tail[..k], tail.size)
   unfold tail_so_far(divisor, register, tail[..k + 1], tail.size)
 }

@@ -2,8 +2,8 @@
 part of wide_scanner
 
 import ../division {
-  low_bits, no_zeros, pieces_follow, scan_goes_on, start_separates, word_goes_in, xor_regroups,
-  zeros_add, zeros_are_linear, zeros_keep_zero, zeros_leave_it_narrow,
+  low_bits, no_zeros, pieces_follow, scan_goes_on, start_separates, word_goes_in, xor_associates,
+  xor_regroups, zeros_add, zeros_are_linear, zeros_keep_zero, zeros_leave_it_narrow,
 }
 import ../scanner { image_of }
 
@@ -386,6 +386,15 @@ proof fn padding_is_ignored(divisor: Divisor, block: [u8], padding: Int) {
   }
 }
 
+proof fn scan_splits(divisor: Divisor, start: u64, bytes: [u8], cut: Int) {
+  require 0 <= cut <= bytes.size
+
+  claim divisor.after(start, bytes)
+    == divisor.after(divisor.after(start, bytes[..cut]), bytes[cut..])
+
+  scan_goes_on(divisor, start, bytes, cut, bytes.size)
+}
+
 proof fn first_block_goes_in(
   divisor: Divisor,
   start: u64,
@@ -408,8 +417,9 @@ proof fn first_block_goes_in(
   padding_is_ignored(divisor, block, padding)
   word_goes_in(divisor, 0, block, 0, padding)
   word_goes_in(divisor, start, bytes, 0, 0)
-  scan_goes_on(divisor, 0, block, padding + 8, block_size)
-  scan_goes_on(divisor, start, bytes, 8, bytes.size)
+  prove divisor.after(0, block[..padding + 8]) == divisor.after(start, bytes[..8])
+  scan_splits(divisor, 0, block, padding + 8)
+  scan_splits(divisor, start, bytes, 8)
 }
 
 proof fn lanes_move_together(
@@ -627,8 +637,9 @@ proof fn pair_is_gathered(
   zeros_are_linear(divisor, last, moved_first, 8)
   zeros_add(divisor, first, left + 8, 8)
   (a, b) = (divisor.after_zeros(last, 8), divisor.after_zeros(first, left + 16))
-  prove earlier ^ (a ^ after) ^ b ^ moved_second
-    == earlier ^ ((a ^ b) ^ (after ^ moved_second)) by bits
+  xor_associates(earlier ^ (a ^ after), b, moved_second)
+  xor_associates(earlier, a ^ after, b ^ moved_second)
+  xor_regroups(a, after, b, moved_second)
 }
 
 proof fn groups_are_gathered(
@@ -678,6 +689,22 @@ proof fn rows_are_gathered(divisor: Divisor, before: Planes, registers: Planes, 
   }
 }
 
+proof fn high_planes_stay_empty(
+  table: [[Row; 16]],
+  n: Int,
+  block: [u8],
+  before: Planes,
+  registers: Planes,
+) {
+  require table.size == 8, block.size == block_size, every at in 0..block_size { block[at] == 0 }
+  require has_sums(registers, table, n, before, block, 8)
+
+  claim are_narrow(registers, n)
+
+  unfold has_sums(registers, table, n, before, block, 8)
+  unfold are_narrow(registers, n)
+}
+
 proof fn lanes_are_gathered(
   divisor: Divisor,
   table: [[Row; 16]],
@@ -702,4 +729,5 @@ proof fn lanes_are_gathered(
   }
 
   rows_are_gathered(divisor, before, registers, 8)
+  high_planes_stay_empty(table, n, block, before, registers)
 }
