@@ -2,7 +2,7 @@
 
 pub module
 
-part definition, proofs/any_crc
+part definition, proofs/any_crc, proofs/damage
 
 import parallel
 import ./division { Divisor }
@@ -139,6 +139,22 @@ pub fn Crc.checksum(self, bytes: [u8]) -> u64 {
 
   proof register_gives_crc(@model, bytes)
   @checksum_from(@scan(@initial_register, bytes))
+}
+
+// Damage is never missed if it's confined to neighbouring bytes that are no wider than the CRC,
+// such as any four for CRC-32. The polynomial has to be odd, as every standard one is.
+pub proof fn short_damage_is_noticed(crc: Crc, bytes: [u8], damaged: [u8], from: Size, to: Size) {
+  require crc.model.polynomial & 1 == 1
+  require from <= to <= bytes.size, 8 * (to - from) <= crc.model.width
+  require damaged != bytes, damaged.size == bytes.size
+  require damaged[..from] == bytes[..from], damaged[to..] == bytes[to..]
+
+  claim crc.checksum(damaged) != crc.checksum(bytes)
+
+  prove bytes == bytes[..from] + bytes[from..to] + bytes[to..]
+  prove damaged == bytes[..from] + damaged[from..to] + bytes[to..]
+
+  middles_matter(crc.model, bytes[..from], bytes[from..to], damaged[from..to], bytes[to..])
 }
 
 // Returns the checksum of some earlier bytes followed by these, given that of the earlier ones. To
