@@ -1,5 +1,7 @@
 import crc
-import server/scenarios { CommandResult, read_file_bytes, run_command, write_file }
+import server/scenarios {
+  CommandResult, check_all_or_nothing, read_file_bytes, run_command, write_file,
+}
 
 test "a catalogue ends with the CRC-64 of all that comes before it" with scenarios {
   count = each(0, 1, 1000)
@@ -66,5 +68,12 @@ test "a file that can't be read gets no verdict" with scenarios {
   scenarios.run(main, autostart: false, () => {
     expect run_command("verify sky")
       == CommandResult { exit_code: 2, stderr: "catalogue: \"sky\": no such file or folder\n" }
+  })
+}
+
+test "a catalogue is replaced all at once or not at all" with scenarios {
+  scenarios.run(main, autostart: false, () => {
+    _ = saved_catalogue(2)
+    check_all_or_nothing("make sky --stars 3 --seed 1")
   })
 }
