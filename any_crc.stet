@@ -113,7 +113,6 @@ pub fn Crc.new(model: Model, always_use_vectors: Bool = false) -> Crc fails Inva
   if not fits(model.final_mask, model.width) { fail :final_mask_too_wide }
 
   padding = 64 - model.width
-  proof divisor_fits(model)
   scanner = Scanner.new(Divisor {
     polynomial: model.polynomial <<% padding,
     is_reflected: model.reflect_input,
@@ -150,9 +149,6 @@ pub proof fn short_damage_is_noticed(crc: Crc, bytes: [u8], damaged: [u8], from:
   require damaged[..from] == bytes[..from], damaged[to..] == bytes[to..]
 
   claim crc.checksum(damaged) != crc.checksum(bytes)
-
-  prove bytes == bytes[..from] + bytes[from..to] + bytes[to..]
-  prove damaged == bytes[..from] + damaged[from..to] + bytes[to..]
 
   middles_matter(crc.model, bytes[..from], bytes[from..to], damaged[from..to], bytes[to..])
 }
@@ -262,7 +258,6 @@ fn Crc.checksum_in_shares(self, bytes: [u8], share_size: Size) -> u64 {
     register = @skip_zeros(register, bytes.chunk_up_to(k, share_size).size) ^ registers[k]
   }
 
-  prove share_start(bytes, share_size, count) == bytes.size
   proof register_gives_crc(@model, bytes)
   @checksum_from(register)
 }

@@ -99,11 +99,7 @@ pub proof fn short_shift(polynomial: u64, aligned: u64, count: Int) {
 
   claim shifted(polynomial, aligned, count) == aligned <<% count
 
-  if count > 0 {
-    prove (aligned <<% (count - 1)) >> (count - 1) == aligned by bits
-    short_shift(polynomial, aligned, count - 1)
-    prove times_x(polynomial, aligned <<% (count - 1)) == aligned <<% count by bits
-  }
+  if count > 0 { short_shift(polynomial, aligned, count - 1) }
 }
 
 pub proof fn zeros_are_linear(divisor: Divisor, a: u64, b: u64, count: Int) {
@@ -129,8 +125,6 @@ pub proof fn zeros_keep_zero(divisor: Divisor, count: Int) {
 
 pub proof fn no_zeros(divisor: Divisor, register: u64) {
   claim divisor.after_zeros(register, 0) == register
-
-  layout_switches_back(register, divisor.is_reflected)
 }
 
 pub proof fn zeros_add(divisor: Divisor, register: u64, first: Int, second: Int) {
@@ -139,9 +133,6 @@ pub proof fn zeros_add(divisor: Divisor, register: u64, first: Int, second: Int)
   claim divisor.after_zeros(divisor.after_zeros(register, first), second)
     == divisor.after_zeros(register, first + second)
 
-  unfold divisor.after_zeros(register, first)
-  unfold divisor.after_zeros(register, first + second)
-  unfold divisor.after_zeros(divisor.after_zeros(register, first), second)
   aligned = switched(register, divisor.is_reflected)
   layout_switches_back(shifted(divisor.polynomial, aligned, 8 * first), divisor.is_reflected)
   shifts_add(divisor.polynomial, aligned, 8 * first, 8 * second)
@@ -154,7 +145,6 @@ pub proof fn zeros_move_bytes_down(divisor: Divisor, register: u64, count: Int) 
   claim divisor.after_zeros(register, count) == register >> (8 * count)
 
   aligned = switched(register, divisor.is_reflected)
-  prove (aligned <<% (8 * count)) >> (8 * count) == aligned by bits
   short_shift(divisor.polynomial, aligned, 8 * count)
   prove switched(aligned <<% (8 * count), divisor.is_reflected) == register >> (8 * count) by bits
 }
@@ -165,7 +155,6 @@ pub proof fn pieces_follow(divisor: Divisor, register: u64, first: [u8], second:
 
   if second.size > 0 {
     pieces_follow(divisor, register, first, second[..second.size - 1])
-    prove (first + second)[..first.size + second.size - 1] == first + second[..second.size - 1]
   }
 }
 
@@ -175,8 +164,6 @@ pub proof fn scan_goes_on(divisor: Divisor, register: u64, bytes: [u8], cut: Int
 
   claim divisor.after(register, bytes[..end])
     == divisor.after(divisor.after(register, bytes[..cut]), bytes[cut..end])
-
-  prove bytes[..end] == bytes[..cut] + bytes[cut..end]
 
   pieces_follow(divisor, register, bytes[..cut], bytes[cut..end])
 }
@@ -193,8 +180,6 @@ pub proof fn start_separates(divisor: Divisor, register: u64, bytes: [u8]) {
     prove (carried ^ rest) ^ u64(last) == carried ^ (rest ^ u64(last)) by bits
     zeros_are_linear(divisor, carried, rest ^ u64(last), 1)
     zeros_add(divisor, register, earlier.size, 1)
-  } else {
-    no_zeros(divisor, register)
   }
 }
 
@@ -224,7 +209,6 @@ proof fn byte_joins(divisor: Divisor, register: u64, word: u64, k: Int) {
     == divisor.after_zeros(register ^ (word & low_bits(8 * k + 8)), k + 1)
 
   byte = u64(byte_of(word, k)) <<% (8 * k)
-  prove byte & low_bits(8 * k) == 0 and byte >> (8 * k) == u64(byte_of(word, k)) by bits
   prove register ^ (word & low_bits(8 * k + 8)) == before ^ byte by bits
   zeros_move_bytes_down(divisor, byte, k)
   zeros_are_linear(divisor, before, byte, k)
@@ -241,7 +225,6 @@ pub proof fn word_goes_in(divisor: Divisor, register: u64, bytes: [u8], from: In
 
   prove bytes[from..at + 8] == bytes[from..at] + bytes[at..at + 8]
   pieces_follow(divisor, register, bytes[from..at], bytes[at..at + 8])
-  loaded_word_has_bytes(bytes, at)
   bytes_go_in_together(divisor, earlier, bytes[at..at + 8], bytes.load_le64(at))
 }
 
@@ -261,7 +244,6 @@ proof fn shifts_clear_padding(polynomial: u64, aligned: u64, count: Int, padding
   claim shifted(polynomial, aligned, count) & low_bits(padding) == 0
 
   if padding > 0 {
-    prove polynomial & low_bits(padding - 1) == 0 by bits
     shifts_clear_padding(polynomial, aligned, count - 1, padding - 1)
     shift_clears_a_bit(polynomial, shifted(polynomial, aligned, count - 1), padding)
   }
@@ -274,9 +256,7 @@ proof fn shift_clears_a_bit(polynomial: u64, aligned: u64, padding: Int) {
 
   claim times_x(polynomial, aligned) & low_bits(padding) == 0
 
-  unfold times_x(polynomial, aligned)
   prove (aligned <<% 1) & low_bits(padding) == 0 by bits
-  mask_keeps_zeros(aligned <<% 1, polynomial, low_bits(padding))
 }
 
 pub proof fn mask_keeps_zeros(a: u64, b: u64, mask: u64) {
@@ -298,7 +278,6 @@ pub proof fn zeros_leave_it_narrow(divisor: Divisor, register: u64, count: Int, 
     divisor.is_reflected,
     byte_count,
   )
-  unfold divisor.after_zeros(register, count)
 }
 
 proof fn padding_is_high_bytes(aligned: u64, is_reflected: Bool, byte_count: Int) {

@@ -55,10 +55,6 @@ pub inline fn planes_of(block: [u8]) -> Planes {
   words = exchange(halves, 2)
   var planes: Planes = [[0; row_size]; 8]
   for j in 0..8 {
-    invariant every i in 0..j {
-      every lane in 0..row_size { planes[i][lane] == block[word_at(lane) + i] }
-    }
-
     prove every lane in 0..row_size {
       byte_of(words[j][lane / 8], lane % 8) == block[word_at(lane) + j]
     } by {
@@ -75,11 +71,7 @@ inline fn row_of(words: [u64; 8]) -> Row {
   claim every at in 0..row_size { result[at] == byte_of(words[at / 8], at % 8) }
 
   var row = [u8(0); row_size]
-  for k in 0..8 {
-    invariant every at in 0..8 * k { row[at] == byte_of(words[at / 8], at % 8) }
-
-    row.store_le64(8 * k, words[k])
-  }
+  for k in 0..8 { row.store_le64(8 * k, words[k]) }
 
   row
 }
@@ -91,16 +83,8 @@ inline fn exchange<n>(rows: [[u64; n]; 8], gap: Gap) -> [[u64; n]; 8] {
 
   var out = [[u64(0); n]; 8]
   for r in 0..8 {
-    invariant every i in 0..r {
-      every k in 0..n { is_exchanged(out[i][k], rows, i, k, gap) }
-    }
-
     if r & gap == 0 {
       for k in 0..n {
-        invariant every i in 0..r {
-          every c in 0..n { is_exchanged(out[i][c], rows, i, c, gap) }
-        }
-
         invariant every c in 0..k { is_exchanged(out[r][c], rows, r, c, gap) }
 
         proof blending_exchanges(rows, r, k, gap)
@@ -108,10 +92,6 @@ inline fn exchange<n>(rows: [[u64; n]; 8], gap: Gap) -> [[u64; n]; 8] {
       }
     } else {
       for k in 0..n {
-        invariant every i in 0..r {
-          every c in 0..n { is_exchanged(out[i][c], rows, i, c, gap) }
-        }
-
         invariant every c in 0..k { is_exchanged(out[r][c], rows, r, c, gap) }
 
         proof blending_exchanges(rows, r, k, gap)
@@ -144,17 +124,9 @@ inline fn load_and_exchange_bytes(block: [u8]) -> [[u64; 8]; 8] {
 
   var out = [[u64(0); 8]; 8]
   for r in 0..8 {
-    invariant every i in 0..r {
-      every k in 0..8 { is_loaded(out[i][k], block, i, k) }
-    }
-
     first = row_size * (r - r % 2) + r % 2
     second = first + row_size - 1
     for k in 0..8 {
-      invariant every i in 0..r {
-        every c in 0..8 { is_loaded(out[i][c], block, i, c) }
-      }
-
       invariant every c in 0..k { is_loaded(out[r][c], block, r, c) }
 
       proof loading_exchanges(block, r, k, first + 8 * k, second + 8 * k)
@@ -173,16 +145,8 @@ inline fn exchange_halves(rows: [[u64; 8]; 8]) -> [[u64; 8]; 8] {
 
   var out = [[u64(0); 8]; 8]
   for r in 0..8 {
-    invariant every i in 0..r {
-      every k in 0..8 { is_exchanged(out[i][k], rows, i, k, 4) }
-    }
-
     row = interleave_halves(row_of(rows[r % 4]), row_of(rows[r % 4 + 4]), r & 4)
     for k in 0..8 {
-      invariant every i in 0..r {
-        every c in 0..8 { is_exchanged(out[i][c], rows, i, c, 4) }
-      }
-
       invariant every c in 0..k { is_exchanged(out[r][c], rows, r, c, 4) }
 
       proof interleaving_exchanges(rows, r, k, row)
@@ -201,8 +165,6 @@ inline fn interleave_halves(first: Row, second: Row, from: Size) -> Row {
 
   var row = [u8(0); row_size]
   for half in 0..16 {
-    invariant every at in 0..4 * half { row[at] == interleaved(first, second, from, at) }
-
     at = 8 * (half / 2) + from
     row.store_le32(4 * half, if half % 2 == 0 { first.load_le32(at) } else { second.load_le32(at) })
   }

@@ -63,8 +63,6 @@ pub fn Scanner.new(divisor: Divisor) -> Scanner {
   var images = word_images(divisor)
   one_word = word_table(images, proof_only(divisor), proof_only(8))
   for words in 1..lane_count {
-    invariant are_images(images, divisor, 8 * words)
-
     advance_all(edit images, one_word, proof_only(divisor), proof_only(8 * words), proof_only(8))
   }
 
@@ -99,15 +97,7 @@ fn word_table(images: Images, divisor: ProofOnly<Divisor>, distance: ProofOnly<I
   claim is_table(result, divisor, distance)
 
   var table: WordTable = [[0; 256]; 8]
-  for k in 0..8 {
-    invariant every i in 0..k {
-      every value in 0..256 { table[i][value] == entry(divisor, distance, i, value) }
-    }
-
-    invariant every i in k..8 { table[i][0] == 0 }
-
-    fill_entries(edit table[k], images, k, divisor, distance)
-  }
+  for k in 0..8 { fill_entries(edit table[k], images, k, divisor, distance) }
 
   table
 }
@@ -126,8 +116,6 @@ inline fn fill_entries(
 
   proof first_entry(divisor, distance, k)
   for bit in 0..8 {
-    invariant every value in 0..1 << bit { entries[value] == entry(divisor, distance, k, value) }
-
     for lower in 0..1 << bit {
       invariant every value in 0..(1 << bit) + lower {
         entries[value] == entry(divisor, distance, k, value)
@@ -145,22 +133,16 @@ pub fn Scanner.images_after(self, word_count: Size) -> Images {
 
   var images: Images = [0; 64]
   for bit in 0..64 {
-    invariant every i in 0..bit { images[i] == image_of(@divisor, 0, i) }
-
     proof first_image(@divisor, bit)
     images[bit] = u64(1) << bit
   }
 
   row_count = word_count / lane_count
   for rows in 0..row_count {
-    invariant are_images(images, @divisor, row_size * rows)
-
     advance_all(edit images, @one_row, @divisor, proof_only(row_size * rows), proof_only(row_size))
   }
 
   for words in lane_count * row_count..word_count {
-    invariant are_images(images, @divisor, 8 * words)
-
     advance_all(edit images, @one_word, @divisor, proof_only(8 * words), proof_only(8))
   }
 
@@ -179,9 +161,6 @@ inline fn advance_all(
   claim are_images(images, divisor, so_far + distance)
 
   for bit in 0..64 {
-    invariant every i in 0..bit { images[i] == image_of(divisor, so_far + distance, i) }
-    invariant every i in bit..64 { images[i] == image_of(divisor, so_far, i) }
-
     proof next_image(table, divisor, so_far, distance, bit)
     images[bit] = advance(table, images[bit])
   }
@@ -207,11 +186,7 @@ inline fn advance(table: WordTable, register: u64, byte_count: Size = 8) -> u64 
   claim result == looked_up(table, register, byte_count)
 
   var advanced: u64 = 0
-  for k in 0..byte_count {
-    invariant advanced == looked_up(table, register, k)
-
-    advanced ^= table[k][u8.wrap(register >> (8 * k))]
-  }
+  for k in 0..byte_count { advanced ^= table[k][u8.wrap(register >> (8 * k))] }
 
   advanced
 }
@@ -270,6 +245,8 @@ fn Scanner.scan_rows(self, start: u64, bytes: [u8]) -> u64 {
   var row: Size = 0
   while row < last_row {
     invariant row <= last_row and row % row_size == 0
+
+    // The lanes stand for the remainder so far, as if the next row were zeros.
     invariant merged(@divisor, lanes, lane_count)
       == @divisor.after_zeros(@divisor.after(start, bytes[..row]), row_size)
 

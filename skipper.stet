@@ -53,7 +53,6 @@ pub fn Skipper.new(scanner: Scanner) -> Skipper {
     var power = switch_layout(1, scanner.is_reflected)
     for digit in 0..base {
       invariant power == power_for(divisor, digit * place_value(k))
-      invariant every i in 0..k { are_powers(powers[i], divisor, i) }
       invariant every d in 0..digit { powers[k][d] == power_for(divisor, d * place_value(k)) }
 
       powers[k][digit] = power
@@ -116,7 +115,6 @@ inline fn carryless_product(a: u64, b: u64) -> (u64, u64) {
   // later.
   short = a & (u64.max_value() >> 3)
   var multiples = [u64(0); 16]
-  proof no_multiple(short)
   for nibble in 1..16 {
     invariant every i in 0..nibble { multiples[i] == multiple(short, u64(i), 4) }
 
@@ -125,7 +123,6 @@ inline fn carryless_product(a: u64, b: u64) -> (u64, u64) {
   }
 
   var high: u64 = 0, low = multiples[b & 15]
-  proof nibble_joins(short, b, 0)
   for k in 1..16 {
     invariant high == product_word(short, b, 4 * k, :high)
       and low == product_word(short, b, 4 * k, :low)

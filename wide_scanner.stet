@@ -54,7 +54,6 @@ pub fn WideScanner.new(scanner: Scanner, width: Int) -> WideScanner {
   proved require scanner.divisor.fits(width)
   claim result.divisor == scanner.divisor
 
-  proof fits_whole_bytes(scanner.divisor, width)
   WideScanner {
     divisor: scanner.divisor,
     plane_count: width.ceil_div(8),
@@ -69,11 +68,8 @@ fn block_table(scanner: Scanner, distances: Distances) -> BlockTable {
   spec divisor = scanner.divisor
   var table: BlockTable = [[[0; row_size]; 16]; 8]
   for group, distance in distances {
-    invariant has_groups(table, divisor, distances, group)
-
     images = scanner.images_after(distance)
     for nibble in 0..16 {
-      invariant has_groups(table, divisor, distances, group)
       invariant every j in 0..8 {
         every i in 0..nibble {
           has_entries(table[j][i], divisor, distances, j, i, group + 1)
@@ -130,10 +126,6 @@ inline fn nibble_entries(
 
   var entries = [[u64(0); 2]; 8]
   for value in 0..16 {
-    invariant every v in 0..value {
-      entries[v % 8][v / 8] == nibble_entry(divisor, distance, nibble, v)
-    }
-
     var entry: u64 = 0
     for bit in 0..4 {
       invariant entry == image_sum(images, nibble, value, bit)
@@ -208,6 +200,8 @@ simd fn scan_blocks<n>(wide: WideScanner, scanner: Scanner, start: u64, bytes: [
   )
   for at in first_size..=bytes.size by block_size {
     invariant (bytes.size - at) % block_size == 0
+
+    // The lanes stand for the remainder so far. After the last step, they do so in gathered form.
     invariant if at <= bytes.size {
       merged(wide.divisor, registers, 64) == wide.divisor.after(start, bytes[..at])
     } else {
@@ -226,8 +220,6 @@ simd fn scan_blocks<n>(wide: WideScanner, scanner: Scanner, start: u64, bytes: [
         block_goes_in(wide.divisor, table, n, start, bytes, at, before, registers)
       } else {
         lanes_are_gathered(wide.divisor, table, n, block, before, registers)
-        prove bytes[..at] == bytes
-        prove gathered(wide.divisor, registers, 8) == wide.divisor.after(start, bytes)
       }
     }
   }
@@ -259,8 +251,6 @@ inline fn step<n>(table: [[Row; 16]], registers: Planes, block: [u8]) -> Planes 
 
   var advanced = planes_of(block)
   for i in 0..8 {
-    invariant has_sums(advanced, table, n, registers, block, i)
-
     var low = [u8(0); row_size], high = [u8(0); row_size]
     for k in 0..row_size { low[k] = registers[i][k] & 15 }
     for k in 0..row_size { high[k] = registers[i][k] >> 4 }
@@ -278,9 +268,7 @@ inline fn step<n>(table: [[Row; 16]], registers: Planes, block: [u8]) -> Planes 
         }
       }
 
-      spec before = advanced
       for k in 0..row_size {
-        invariant every p in 0..8 { p == j or advanced[p] == before[p] }
         invariant every lane in 0..row_size {
           advanced[j][lane]
             == lane_sum(table, registers, block, j, lane, if lane < k { i + 1 } else { i })
@@ -327,6 +315,7 @@ inline fn merge_lanes<n>(scanner: Scanner, registers: Planes) -> u64 {
   scanner.skip_word(last) ^ after
 }
 
+// Adds the four groups together, and turns their planes back into two registers for each row.
 inline fn add_groups<n>(registers: Planes) -> [[u64; 2]; 8] {
   require n <= 8
 
@@ -346,16 +335,6 @@ inline fn add_groups<n>(registers: Planes) -> [[u64; 2]; 8] {
     }
 
     for group in 0..group_count {
-      invariant every p in 0..8 {
-        every k in 0..2 {
-          sums[p][k] == plane_sum(
-            registers[p],
-            k,
-            if p < j { group_count } else if p == j { group } else { 0 },
-          )
-        }
-      }
-
       for k in 0..2 {
         invariant every p in 0..8 {
           every c in 0..2 {

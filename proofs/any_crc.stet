@@ -64,14 +64,6 @@ proof fn xor_fits(a: u64, b: u64, width: Width) {
   claim fits(a ^ b, width) by bits
 }
 
-proof fn divisor_fits(model: Model) {
-  require 1 <= model.width <= 64
-
-  claim divisor_of(model).fits(model.width)
-
-  prove aligned(model, model.polynomial) & low_bits(64 - model.width) == 0 by bits
-}
-
 proof fn mirror_swaps_ends(word: u64, width: Width) {
   claim mirrored(word & all_ones(width), width) == word.reverse_bits() >> (64 - width) by bits
   claim mirrored(mirrored(word, width), width) == word & all_ones(width) by bits
@@ -88,12 +80,6 @@ proof fn output_is_in_order(model: Model, register: u64) {
   spec low = register & all_ones(model.width)
   spec bits = if model.reflect_input { low } else { register.swap_bytes() >> (64 - model.width) }
   claim output_of(model, remainder) == reordered(model, bits) ^ model.final_mask
-
-  unfold mirrored(remainder, model.width)
-  unfold mirrored(register, model.width)
-  cases model.reflect_input, model.reflect_output
-  unfold switched(register, model.reflect_input)
-  mirror_swaps_ends(register, model.width)
 }
 
 proof fn register_is_mirrored(model: Model, remainder: u64) {
@@ -118,7 +104,6 @@ proof fn input_is_in_order(model: Model, checksum: u64) {
   xor_fits(checksum, model.final_mask, model.width)
   mirror_swaps_ends(bits, model.width)
   remainder = remainder_behind(model, checksum)
-  mirror_swaps_ends(remainder, model.width)
   prove ordered == if model.reflect_input { mirrored(remainder, model.width) } else { remainder }
   register_is_mirrored(model, remainder)
 }
@@ -131,7 +116,6 @@ proof fn conversions_are_undone(model: Model, remainder: u64) {
 
   layout_switches_back(aligned(model, remainder), model.reflect_input)
   mirror_swaps_ends(remainder, model.width)
-  unfold mirrored(remainder, model.width)
   ordered = if model.reflect_output { mirrored(remainder, model.width) } else { remainder }
   prove ordered ^ model.final_mask ^ model.final_mask == ordered by bits
 }

@@ -15,21 +15,9 @@ proof fn shift_keeps_a_difference(model: Model, number: u64) {
   claim is_difference(times_x(aligned(model, model.polynomial), number), model.width)
 
   (polynomial, padding) = (aligned(model, model.polynomial), 64 - model.width)
-  lowest_bits(model.polynomial, number, padding)
   mask_keeps_zeros(number <<% 1, polynomial, low_bits(padding))
   prove (number <<% 1) ^ polynomial != 0 by { differ_in_a_bit(number <<% 1, polynomial, padding) }
   prove number >> 63 == 1 or number <<% 1 != 0 by bits
-  unfold times_x(polynomial, number)
-}
-
-proof fn lowest_bits(polynomial: u64, number: u64, padding: Int) {
-  require 0 <= padding < 64
-
-  claim (polynomial <<% padding) & low_bits(padding) == 0 by bits
-  claim has_bit(polynomial <<% padding, padding) == (polynomial & 1 == 1) by bits
-  claim if number & low_bits(padding) == 0 {
-    (number <<% 1) & low_bits(padding) == 0 and not has_bit(number <<% 1, padding)
-  } by bits
 }
 
 proof fn differ_in_a_bit(a: u64, b: u64, k: Int) {
@@ -50,12 +38,6 @@ proof fn shifts_keep_a_difference(model: Model, number: u64, count: Int) {
   }
 }
 
-proof fn short_word_is_a_difference(word: u64, size: Int, width: Width, is_reflected: Bool) {
-  require 0 <= size <= 8, 8 * size <= width, word != 0, word & low_bits(8 * size) == word
-
-  claim is_difference(switched(word, is_reflected), width) by bits
-}
-
 proof fn zeros_keep_a_difference(model: Model, word: u64, size: Int, count: Int) {
   require is_valid(model), model.polynomial & 1 == 1
   require 0 <= size <= 8, 8 * size <= model.width, word != 0, word & low_bits(8 * size) == word
@@ -63,14 +45,12 @@ proof fn zeros_keep_a_difference(model: Model, word: u64, size: Int, count: Int)
   claim divisor_of(model).after_zeros(word, count) != 0
 
   start = switched(word, model.reflect_input)
-  short_word_is_a_difference(word, size, model.width, model.reflect_input)
   shifts_keep_a_difference(model, start, 8 * count)
   layout_switches_back(
     shifted(aligned(model, model.polynomial), start, 8 * count),
     model.reflect_input,
   )
   prove switched(0, model.reflect_input) == 0 by bits
-  unfold divisor_of(model).after_zeros(word, count)
 }
 
 // Returns a word whose low bytes are these.
@@ -102,7 +82,6 @@ proof fn middle_separates(divisor: Divisor, start: u64, earlier: [u8], middle: [
 
   word = word_of(middle) & low_bits(8 * middle.size)
   pieces_follow(divisor, start, earlier + middle, later)
-  pieces_follow(divisor, start, earlier, middle)
   bytes_go_in_together(divisor, register, middle, word_of(middle))
   start_separates(divisor, divisor.after(register, middle), later)
   zeros_add(divisor, register ^ word, middle.size, later.size)
@@ -137,7 +116,6 @@ proof fn middles_matter(model: Model, earlier: [u8], middle: [u8], other: [u8], 
     }
   }
 
-  prove (a ^ b) & low_bits(8 * size) == a ^ b by bits
   zeros_keep_a_difference(model, a ^ b, size, size + later.size)
   zeros_are_linear(divisor, a, b, size + later.size)
   middle_separates(divisor, start, earlier, middle, later)

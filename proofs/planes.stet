@@ -86,14 +86,10 @@ proof fn loading_exchanges(block: [u8], r: Int, k: Int, first: Int, second: Int)
   spec word = blend(block.load_le64(first), block.load_le64(second), 1)
   claim is_loaded(word, block, r, k)
 
-  loaded_word_has_bytes(block, first)
-  loaded_word_has_bytes(block, second)
   prove every j in 0..8 {
     byte_of(word, j) == block[row_size * traded(r, j, 1) + 8 * k + traded(j, r, 1)]
   } by {
     blended_byte(block.load_le64(first), block.load_le64(second), 1, j)
-    prove traded(r, j, 1) == r - r % 2 + j % 2 and traded(j, r, 1) == j - j % 2 + r % 2 by bits
-    prove j & 1 == j % 2
   }
 }
 
@@ -105,14 +101,10 @@ proof fn interleaving_exchanges(rows: [[u64; 8]; 8], r: Int, k: Int, row: Row) {
 
   claim is_exchanged(row.load_le64(8 * k), rows, r, k, 4)
 
-  loaded_word_has_bytes(row, 8 * k)
   prove every j in 0..8 {
     row[8 * k + j] == byte_of(rows[traded(r, j, 4)][k], traded(j, r, 4))
   } by {
     prove traded(r, j, 4) == r % 4 + 4 * (j / 4) and traded(j, r, 4) == j % 4 + (r & 4) by bits
-    at = 8 * k + traded(j, r, 4)
-    prove at / 8 == k and at % 8 == traded(j, r, 4)
-    prove row[8 * k + j] == row_of(rows[traded(r, j, 4)])[at]
   }
 }
 
@@ -137,7 +129,6 @@ proof fn exchanges_transpose<n>(
   (row_2, place_2) = (traded(row_1, place_1, 2), traded(place_1, row_1, 2))
   prove traded(row_2, place_2, 1) == r and traded(place_2, row_2, 1) == j by bits
   unfold is_exchanged(halves[j][k], pairs, j, k, 4)
-  unfold is_exchanged(pairs[row_1][k], bytes, row_1, k, 2)
   unfold is_exchanged(bytes[row_2][k], rows, row_2, k, 1)
 }
 
@@ -161,6 +152,5 @@ proof fn block_is_transposed(
   (row_2, place_2) = (traded(row_1, place_1, 4), traded(place_1, row_1, 4))
   prove traded(row_2, place_2, 1) == r and traded(place_2, row_2, 1) == j by bits
   unfold is_exchanged(pairs[j][k], halves, j, k, 2)
-  unfold is_exchanged(halves[row_1][k], bytes, row_1, k, 4)
   unfold is_loaded(bytes[row_2][k], block, row_2, k)
 }

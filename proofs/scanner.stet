@@ -14,18 +14,10 @@ spec fn looked_up(table: WordTable, register: u64, count: Int) -> u64 {
   looked_up(table, register, count - 1) ^ table[count - 1][byte_of(register, count - 1)]
 }
 
-proof fn first_power(polynomial: u64) {
-  claim shifted(polynomial, 1, 64) == polynomial
-
-  short_shift(polynomial, 1, 63)
-  prove times_x(polynomial, u64(1) << 63) == polynomial by bits
-}
+proof fn first_power(polynomial: u64) { claim shifted(polynomial, 1, 64) == polynomial }
 
 proof fn next_power(polynomial: u64, power: u64) {
   claim times_x(polynomial, power) == (power <<% 1) ^ (polynomial * (power >> 63))
-
-  unfold times_x(polynomial, power)
-  cases power >> 63 == 1
 }
 
 proof fn power_is_image(divisor: Divisor, k: Position) {
@@ -37,17 +29,13 @@ proof fn power_is_image(divisor: Divisor, k: Position) {
   }
 
   prove switched(u64(1) <<% bit, divisor.is_reflected) == u64(1) <<% k by bits
-  prove (u64(1) <<% k) >> k == 1 by bits
   short_shift(divisor.polynomial, 1, k)
   shifts_add(divisor.polynomial, 1, k, 64)
   unfold image_of(divisor, 8, bit)
-  unfold divisor.after_zeros(u64(1) <<% bit, 8)
 }
 
 proof fn first_image(divisor: Divisor, bit: Position) {
   claim image_of(divisor, 0, bit) == u64(1) << bit
-
-  no_zeros(divisor, u64(1) <<% bit)
 }
 
 proof fn next_image(table: WordTable, divisor: Divisor, so_far: Int, distance: Int, bit: Position) {
@@ -58,8 +46,6 @@ proof fn next_image(table: WordTable, divisor: Divisor, so_far: Int, distance: I
 
   lookups_move(table, divisor, distance, image_of(divisor, so_far, bit), 8)
   zeros_add(divisor, u64(1) <<% bit, so_far, distance)
-  unfold image_of(divisor, so_far, bit)
-  unfold image_of(divisor, so_far + distance, bit)
 }
 
 proof fn first_entry(divisor: Divisor, distance: Int, k: Int) {
@@ -67,7 +53,6 @@ proof fn first_entry(divisor: Divisor, distance: Int, k: Int) {
 
   claim entry(divisor, distance, k, 0) == 0
 
-  unfold entry(divisor, distance, k, 0)
   zeros_keep_zero(divisor, distance)
 }
 
@@ -81,9 +66,6 @@ proof fn next_entry(divisor: Divisor, distance: Int, k: Int, bit: Int, lower: In
     == (u64(lower) <<% (8 * k)) ^ (u64(1) <<% (8 * k + bit)) by bits
 
   zeros_are_linear(divisor, u64(lower) <<% (8 * k), u64(1) <<% (8 * k + bit), distance)
-  unfold entry(divisor, distance, k, (1 << bit) + lower)
-  unfold entry(divisor, distance, k, lower)
-  unfold image_of(divisor, distance, 8 * k + bit)
 }
 
 proof fn lookups_move(
@@ -244,7 +226,6 @@ proof fn tail_starts(divisor: Divisor, register: u64, size: Int) {
   claim tail_so_far(divisor, register, [], size) == register >> (8 * size)
 
   zeros_keep_zero(divisor, size)
-  unfold tail_so_far(divisor, register, [], size)
 }
 
 proof fn next_low_byte(register: u64, k: Int) {
@@ -265,7 +246,6 @@ proof fn byte_is_met(divisor: Divisor, register: u64, tail: [u8], k: Int) {
   (byte, input) = (byte_of(register, k), tail[k])
   next_low_byte(register, k)
   high_bytes_wait(divisor, register & low_bits(8 * k), u64(byte) <<% (8 * k), tail[..k])
-  prove u64(byte ^ input) == u64(byte) ^ u64(input)
   xor_associates(met, u64(byte), u64(input))
 }
 
@@ -283,11 +263,6 @@ proof fn tail_goes_on(divisor: Divisor, register: u64, tail: [u8], k: Int) {
   zeros_add(divisor, met ^ value, 1, left - 1)
   zeros_are_linear(divisor, met, value, left)
   entry_is_late_byte(divisor, 8 - left, byte_of(register, k) ^ tail[k])
-  (a, b, c) =
-    (register >> (8 * tail.size), divisor.after_zeros(met, left), divisor.after_zeros(value, left))
-  xor_associates(a, b, c)
-  unfold tail_so_far(divisor, register, tail[..k], tail.size)
-  unfold tail_so_far(divisor, register, tail[..k + 1], tail.size)
 }
 
 proof fn entry_is_late_byte(divisor: Divisor, k: Int, value: u8) {
@@ -296,10 +271,8 @@ proof fn entry_is_late_byte(divisor: Divisor, k: Int, value: u8) {
   claim entry(divisor, 8, k, value) == divisor.after_zeros(u64(value), 8 - k)
 
   placed = u64(value) <<% (8 * k)
-  prove placed & low_bits(8 * k) == 0 and placed >> (8 * k) == u64(value) by bits
   zeros_move_bytes_down(divisor, placed, k)
   zeros_add(divisor, placed, k, 8 - k)
-  unfold entry(divisor, 8, k, value)
 }
 
 // The bytes of a register that no input meets just move down.
@@ -309,7 +282,6 @@ proof fn high_bytes_wait(divisor: Divisor, low: u64, high: u64, bytes: [u8]) {
   claim divisor.after(low ^ high, bytes) == divisor.after(low, bytes) ^ (high >> (8 * bytes.size))
 
   start_separates(divisor, low ^ high, bytes)
-  start_separates(divisor, low, bytes)
   zeros_are_linear(divisor, low, high, bytes.size)
   zeros_move_bytes_down(divisor, high, bytes.size)
   (a, b, c) =
@@ -328,5 +300,4 @@ proof fn tail_ends(divisor: Divisor, register: u64, tail: [u8]) {
     and high >> (8 * tail.size) == register >> (8 * tail.size) by bits
   high_bytes_wait(divisor, low, high, tail)
   no_zeros(divisor, divisor.after(low, tail))
-  unfold tail_so_far(divisor, register, tail, tail.size)
 }

@@ -36,18 +36,6 @@ proof fn terms_are_linear(a: u64, b: u64, k: Int, word: Word) {
   require 0 <= k < 64
 
   claim term_word(a ^ b, k, word) == term_word(a, k, word) ^ term_word(b, k, word)
-
-  prove (a ^ b) <<% k == (a <<% k) ^ (b <<% k) by bits
-
-  if k > 0 {
-    prove (a ^ b) >> (64 - k) == (a >> (64 - k)) ^ (b >> (64 - k)) by bits
-  }
-}
-
-proof fn no_multiple(short: u64) {
-  claim multiple(short, 0, 4) == 0
-
-  unfold product_word(short, 0, 4, :low) 5
 }
 
 proof fn products_are_linear_in_b(a: u64, b: u64, c: u64, count: Int) {
@@ -75,12 +63,9 @@ proof fn next_multiple(short: u64, nibble: Int) {
     == multiple(short, u64(nibble & (nibble - 1)), 4) ^ (short <<% nibble.trailing_zeros())
 
   k = nibble.trailing_zeros()
-  prove k < 4 and u64(nibble) == u64(nibble & (nibble - 1)) ^ (u64(1) <<% k) by { cases nibble }
+  prove k < 4 and u64(nibble) == u64(nibble & (nibble - 1)) ^ (u64(1) <<% k)
   products_are_linear_in_b(short, u64(nibble & (nibble - 1)), u64(1) <<% k, 4)
-  prove multiple(short, u64(1) <<% k, 4) == short <<% k by {
-    unfold product_word(short, u64(1) <<% k, 4, :low) 5
-    cases k
-  }
+  prove multiple(short, u64(1) <<% k, 4) == short <<% k
 }
 
 proof fn short_term_fits(short: u64, at: Int, k: Int) {
@@ -121,7 +106,6 @@ proof fn nibble_joins(short: u64, b: u64, at: Int) {
     == product_word(short, b, at, :low) ^ term_word(term, at, :low)
 
   bits_join(short, b, at, 4, :high)
-  bits_join(short, b, at, 4, :low)
 }
 
 proof fn products_are_linear_in_a(a: u64, c: u64, b: u64, count: Int, word: Word) {
@@ -186,9 +170,7 @@ proof fn products_commute(a: u64, b: u64, count: Int, word: Word) {
 
   claim product_word(a & low_bits(count), b, 64, word) == product_word(b, a, count, word)
 
-  if count == 0 {
-    products_are_linear_in_a(0, 0, b, 64, word)
-  } else {
+  if count > 0 {
     products_commute(a, b, count - 1, word)
     top_bit_joins(a, b, count - 1, word)
     prove b * ((a >> (count - 1)) & 1) == if has_bit(a, count - 1) { b } else { 0 }
@@ -245,9 +227,6 @@ proof fn reducing_is_linear(divisor: Divisor, high: u64, low: u64, more_high: u6
     lower_terms(high, low, is_reflected),
     lower_terms(more_high, more_low, is_reflected),
   )
-  unfold reduced(divisor, high ^ more_high, low ^ more_low)
-  unfold reduced(divisor, high, low)
-  unfold reduced(divisor, more_high, more_low)
 }
 
 proof fn cut_at_overflow(aligned: u64, k: Int) {
@@ -267,13 +246,10 @@ proof fn overflow_comes_back(polynomial: u64, aligned: u64, k: Int) {
   claim shifted(polynomial, aligned, k)
     == shifted(polynomial, term_word(aligned, k, :high), 64) ^ (aligned <<% k)
 
-  if k == 0 {
-    shifts_are_linear(polynomial, 0, 0, 64)
-  } else {
+  if k > 0 {
     (over, rest) = (aligned >> (64 - k), aligned & low_bits(64 - k))
     cut_at_overflow(aligned, k)
     short_shift(polynomial, over, 64 - k)
-    short_shift(polynomial, rest, k)
     shifts_add(polynomial, over, 64 - k, k)
     shifts_are_linear(polynomial, over <<% (64 - k), rest, k)
   }
@@ -330,7 +306,6 @@ proof fn power_skips_one_bit(divisor: Divisor, count: Int, k: Int) {
   short_shift(divisor.polynomial, 1, e)
   shifts_add(divisor.polynomial, 1, e, 8 * count)
   shifts_add(divisor.polynomial, 1, 8 * count, e)
-  unfold divisor.after_zeros(bit, count)
 }
 
 proof fn factors_are_linear(a: u64, b: u64, is_reflected: Bool) {
@@ -346,7 +321,6 @@ proof fn power_skips_low_bits(divisor: Divisor, count: Int, b: u64, bit_count: I
 
   if bit_count == 0 {
     reducing_is_linear(divisor, 0, 0, 0, 0)
-    prove factor(b & low_bits(0), divisor.is_reflected) == 0 by bits
     zeros_keep_zero(divisor, count)
   } else {
     k = bit_count - 1
@@ -383,7 +357,6 @@ proof fn power_skips(divisor: Divisor, count: Int, register: u64) {
   power = factor(power_for(divisor, count), divisor.is_reflected)
   prove b & low_bits(64) == b by bits
   products_commute(b, power, 64, :high)
-  products_commute(b, power, 64, :low)
   power_skips_low_bits(divisor, count, b, 64)
   prove factor(b & low_bits(64), divisor.is_reflected) == register by bits
 }
@@ -402,9 +375,6 @@ proof fn first_powers(divisor: Divisor) {
   claim power_for(divisor, 1) == switched(1 << 8, divisor.is_reflected)
 
   no_zeros(divisor, switched(1, divisor.is_reflected))
-  layout_switches_back(1, divisor.is_reflected)
-  short_shift(divisor.polynomial, 1, 8)
-  unfold divisor.after_zeros(switched(1, divisor.is_reflected), 1)
 }
 
 proof fn place_is_a_shift(k: Int) {
@@ -421,7 +391,6 @@ proof fn next_digit(count: Size, k: Int, digit: Int) {
   claim low_digits(count, k + 1) == low_digits(count, k) + digit * place_value(k)
 
   place_is_a_shift(k)
-  cases k
 }
 
 proof fn digit_is_skipped(
@@ -449,6 +418,4 @@ proof fn all_digits_are_skipped(count: Size, digit_count: Int) {
   require count.bit_width() <= digit_bits * digit_count, 0 <= digit_count <= size_digits
 
   claim low_digits(count, digit_count) == count
-
-  cases digit_count
 }

@@ -55,24 +55,12 @@ spec fn image_sum(images: Images, nibble: Int, value: Int, count: Int) -> u64 {
   if (value >> (count - 1)) & 1 == 1 { earlier ^ images[4 * nibble + count - 1] } else { earlier }
 }
 
-proof fn fits_whole_bytes(divisor: Divisor, width: Int) {
-  require divisor.fits(width)
-
-  claim divisor.fits(8 * width.ceil_div(8))
-
-  rounded = 8 * width.ceil_div(8)
-  prove width <= rounded <= 64
-  prove divisor.polynomial & low_bits(64 - rounded) == 0 by bits
-}
-
 proof fn images_add_up(images: Images, divisor: Divisor, distance: Int, nibble: Int, value: Int) {
   require are_images(images, divisor, 8 * distance), 0 <= nibble < 16, 0 <= value < 16
 
   claim image_sum(images, nibble, value, 4) == nibble_entry(divisor, distance, nibble, value)
 
   low_images_add_up(images, divisor, 8 * distance, nibble, value, 4)
-  prove u64(value) & low_bits(4) == u64(value) by bits
-  unfold nibble_entry(divisor, distance, nibble, value)
 }
 
 proof fn low_images_add_up(
@@ -89,7 +77,6 @@ proof fn low_images_add_up(
   claim image_sum(images, nibble, value, count) == divisor.after_zeros(bits, distance)
 
   if count == 0 {
-    prove bits == 0 by bits
     zeros_keep_zero(divisor, distance)
   } else {
     low_images_add_up(images, divisor, distance, nibble, value, count - 1)
@@ -129,18 +116,6 @@ proof fn group_is_added(
 
   claim has_entries(row, divisor, distances, j, nibble, group)
   claim has_entries(row, divisor, distances, j, nibble, group + 1)
-
-  unfold has_entries(before, divisor, distances, j, nibble, group)
-  prove every at in 0..group_size * (group + 1) {
-    row[at]
-      == byte_of(nibble_entry(divisor, distances[at / group_size], nibble, at % group_size), j)
-  } by {
-    if at >= group_size * group {
-      value = at - group_size * group
-      prove at / group_size == group and at % group_size == value
-      prove row[group_size * group + value] == byte_of(entries[value % 8][value / 8], j)
-    }
-  }
 }
 
 // One lane's step
@@ -205,12 +180,6 @@ spec fn has_sums(
   }
 }
 
-proof fn same_bytes(a: u64, b: u64) {
-  require every j in 0..8 { byte_of(a, j) == byte_of(b, j) }
-
-  claim a == b by bits
-}
-
 proof fn byte_of_sum(a: u64, b: u64, j: Int) {
   require 0 <= j < 8
 
@@ -235,14 +204,10 @@ proof fn nibble_is_looked_up(
   )
 
   at = group_size * (lane / group_size) + value
-  prove (lane & 48) + Int(value & 15) == at by bits
   prove at / group_size == lane / group_size and at % group_size == value
   unfold is_block_table(table, divisor, distances)
-  prove has_entries(table[j][nibble], divisor, distances, j, nibble, group_count)
-  unfold has_entries(table[j][nibble], divisor, distances, j, nibble, group_count)
   prove table[j][nibble][at]
     == byte_of(nibble_entry(divisor, distances[lane / group_size], nibble, value), j)
-  unfold nibble_entry(divisor, distances[lane / group_size], nibble, value)
 }
 
 proof fn lookups_add_up(
@@ -290,8 +255,6 @@ proof fn nibbles_join(divisor: Divisor, distance: Int, word: u64, i: Int, j: Int
   prove word & low_bits(8 * (i + 1)) == lower ^ (low ^ high) by bits
   zeros_are_linear(divisor, low, high, distance)
   zeros_are_linear(divisor, lower, low ^ high, distance)
-  prove byte_of(a ^ (b ^ c), j) ^ input
-    == (byte_of(a, j) ^ input) ^ (byte_of(b, j) ^ byte_of(c, j)) by bits
 }
 
 proof fn high_byte_is_zero(register: u64, n: Int, j: Int) {
@@ -329,8 +292,6 @@ proof fn lane_steps(
       high_byte_is_zero(moved, n, j)
     }
   }
-
-  same_bytes(lane_word(registers, lane), moved ^ input)
 }
 
 // A whole block
@@ -369,8 +330,6 @@ proof fn planes_are_input(divisor: Divisor, block: [u8], registers: Planes, coun
   if count > 0 {
     k = count - 1
     planes_are_input(divisor, block, registers, k)
-    loaded_word_has_bytes(block, 8 * k)
-    same_bytes(lane_word(registers, lane_of(k)), block.load_le64(8 * k))
     word_goes_in(divisor, 0, block, 0, 8 * k)
   }
 }
@@ -391,8 +350,6 @@ proof fn scan_splits(divisor: Divisor, start: u64, bytes: [u8], cut: Int) {
 
   claim divisor.after(start, bytes)
     == divisor.after(divisor.after(start, bytes[..cut]), bytes[cut..])
-
-  scan_goes_on(divisor, start, bytes, cut, bytes.size)
 }
 
 proof fn first_block_goes_in(
@@ -419,7 +376,6 @@ proof fn first_block_goes_in(
   word_goes_in(divisor, start, bytes, 0, 0)
   prove divisor.after(0, block[..padding + 8]) == divisor.after(start, bytes[..8])
   scan_splits(divisor, 0, block, padding + 8)
-  scan_splits(divisor, start, bytes, 8)
 }
 
 proof fn lanes_move_together(
@@ -471,7 +427,6 @@ proof fn moves_commute(divisor: Divisor, distance: Int, a: u64, b: u64, c: u64, 
   zeros_are_linear(divisor, a, c, distance)
   zeros_are_linear(divisor, moved_a ^ moved_c, b ^ d, 8)
   zeros_add(divisor, a ^ c, distance, 8)
-  zeros_add(divisor, a ^ c, 8, distance)
 }
 
 proof fn block_goes_in(
@@ -566,7 +521,6 @@ proof fn groups_add_up(registers: Planes, n: Int, r: Int, k: Int, word: u64) {
     sums_agree(registers, n, j, r, k, group_count)
   }
 
-  same_bytes(word, sum)
   high_bytes_are_zero(word, n)
 }
 
@@ -593,12 +547,6 @@ proof fn row_is_gathered(divisor: Divisor, n: Int, last: u64, after: u64, first:
   zeros_are_linear(divisor, divisor.after_zeros(last, 8), after, row_size)
   zeros_add(divisor, last, row_size, 8)
   zeros_add(divisor, last, 8, row_size)
-  (a, b, c) = (
-    divisor.after_zeros(last, row_size + 8),
-    divisor.after_zeros(first, 8),
-    divisor.after_zeros(after, row_size),
-  )
-  xor_regroups(a, b, c, second)
 }
 
 // Says whether each lane has been moved as the gathering table does.
@@ -636,10 +584,6 @@ proof fn pair_is_gathered(
   zeros_are_linear(divisor, register, first, left + 16)
   zeros_are_linear(divisor, last, moved_first, 8)
   zeros_add(divisor, first, left + 8, 8)
-  (a, b) = (divisor.after_zeros(last, 8), divisor.after_zeros(first, left + 16))
-  xor_associates(earlier ^ (a ^ after), b, moved_second)
-  xor_associates(earlier, a ^ after, b ^ moved_second)
-  xor_regroups(a, after, b, moved_second)
 }
 
 proof fn groups_are_gathered(
@@ -661,9 +605,7 @@ proof fn groups_are_gathered(
     group = count - 1
     (k, lane) = (8 * r + 2 * group, group_size * group + r)
     groups_are_gathered(divisor, before, registers, r, group)
-    prove lane_of(k) == lane and lane_of(k + 1) == lane + 8
     prove lane / group_size == group and (lane + 8) / group_size == group
-    unfold merged(divisor, before, k + 2) 2
     pair_is_gathered(
       divisor,
       row_size - 16 * count,
@@ -700,9 +642,6 @@ proof fn high_planes_stay_empty(
   require has_sums(registers, table, n, before, block, 8)
 
   claim are_narrow(registers, n)
-
-  unfold has_sums(registers, table, n, before, block, 8)
-  unfold are_narrow(registers, n)
 }
 
 proof fn lanes_are_gathered(
