@@ -35,8 +35,17 @@ done
   stet build --dev -o "$folder/development"
   stet build -o "$folder/plain"
   stet release
+  sed 's|crc_64_xz)|crc_64_xz, always_use_vectors: true)|' src/stars.stet > "$folder/edited"
+  mv "$folder/edited" src/stars.stet
+  stet build -o "$folder/opted_in"
 )
-for build in development plain caller/out/main; do verifies_in_time "$folder/$build"; done
+for build in development plain opted_in caller/out/main; do verifies_in_time "$folder/$build"; done
+
+# A release that can't find those proofs still succeeds, but without the vector code. That's three
+# times slower, which the time limit wouldn't notice.
+for build in catalogue opted_in caller/out/main; do
+  grep -q scan_blocks "$folder/$build" || { echo "$build has no vector code"; exit 1; }
+done
 
 # This is the top byte of a star's distance, which is always 0.
 printf '\001' | dd of="$sky" bs=1 seek=$((8 + 16 * 50000000 + 11)) conv=notrunc 2>/dev/null
