@@ -221,6 +221,15 @@ pub fn Crc.combine(self, first: u64, second: u64, second_size: Size) -> u64 {
   checksum
 }
 
+// Wherever data is cut in two, even at either end, updating and combining both give the checksum of
+// the whole.
+pub proof fn pieces_give_the_whole(crc: Crc, left: [u8], right: [u8], whole: [u8]) {
+  require whole == left + right
+
+  claim crc.update(crc.checksum(left), right) == crc.checksum(whole)
+  claim crc.combine(crc.checksum(left), crc.checksum(right), right.size) == crc.checksum(whole)
+}
+
 // Returns the same as `checksum`, but divides large input among the machine's cores. The
 // runtime may allocate to start its threads, but scanning a share doesn't.
 pub fn Crc.parallel_checksum(self, bytes: [u8]) -> u64 {
