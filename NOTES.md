@@ -8,8 +8,9 @@
   input is scanned in many lanes at once, and each lane takes eight bytes per step from tables.
   Carry-less multiplication instructions would be another method, so they aren't used.
 - "A few seconds" for a gigabyte is taken to hold for any native build of a program that imports
-  the package, even under `stet run`. It can't for a development build inside this project, such as
-  the demo's: `has_vectors()` is true there, as in an optimized one, so the vector code is emulated.
+  the package, even under `stet run`. It doesn't where a development build emulates the vector code:
+  if the caller asks for `always_use_vectors`, or inside this project, such as for the demo, where
+  `has_vectors()` is true just as in an optimized build.
 - A caller's plain `stet build` looks just like `stet run` to a package, so the two have to scan the
   same way. Both get the scalar lanes, which keeps the rule above but makes that plain build about
   three times slower than its release. `always_use_vectors` makes the other choice. Is that the

@@ -1,8 +1,8 @@
 # any_crc
 A cyclic redundancy check (CRC) of any width from 1 to 64 bits, with any polynomial, bit order,
 starting value and final mask. It builds its lookup tables once and takes eight bytes per step, in
-64 lanes at once for input of 512 bytes or more. Checksums of neighbouring pieces can be combined, so
-threads can each take a share.
+up to 64 lanes at once. Checksums of neighbouring pieces can be combined, so threads can each take a
+share.
 
 A CRC only guards against accidents, since anyone can forge one. A check of `w` bits misses about
 one in 2^`w` of random changes, and a poor polynomial misses more.
@@ -72,24 +72,56 @@ AVX-512. The figures in brackets are for a build with `--no-avx512`, which uses 
 The time depends on the width, and not on the polynomial or the bit order. An `update` of eight bytes
 takes about 18 ns, and a `combine` up to about 300 ns. bench/sizes.stet times such small calls.
 
-Long input needs vector instructions to be fast. Without them it's far slower: about 40 MB/s for
-CRC-64 in `stet run`, `stet test` and other development builds, and 6 MB/s in JavaScript.
+Those times need the 64 vector lanes, which take input of 512 bytes or more. Stet only offers vectors
+to an imported package in a release, so your other builds use eight scalar lanes. These are rough
+times for a gigabyte of CRC-64/XZ on one core, in a program that imports the package.
+
+| Your build | Lanes | Seconds |
+|-|-|-|
+| `stet release` | vector | 0.2 |
+| `stet build`, with `Crc.new(model, always_use_vectors: true)` | vector | 0.2 |
+| `stet build` | scalar | 0.5 |
+| `stet run` or `stet build --dev` | scalar | 2 |
+| JavaScript | scalar | 6 to 9 |
+
+With `always_use_vectors`, a development build emulates the vectors, and takes about 40 seconds. So
+does one inside this project, such as the demo under `stet run`. Your first release spends about 20
+seconds proving that the two kinds of lanes agree.
 
 ## What's proved
+These hold for every model that `Crc.new` accepts, and for data of any length.
 - `Crc.new` accepts a model exactly when its width is from 1 to 64 and its numbers fit that width.
-- Every checksum fits the width.
+- `checksum` equals the bit-at-a-time calculation in definition.stet, and fits the width. That covers
+  building the tables, the scalar lanes, the vector lanes and their short first block.
+- Given the true checksums of the pieces and the second one's true size, `update` and `combine` give
+  the checksum of the whole, even if a piece is empty. `parallel_checksum` gives it too.
+- `combine` scans nothing, and multiplies at most once for every five bits of the size. That counts
+  multiplications, and its time is only tested.
+- If the polynomial is odd, damage always changes the checksum when it's confined to neighbouring
+  bytes that together are no wider than the CRC, such as any four for CRC-32. That says nothing of
+  widths under 8, or of bytes that are added or lost.
 - `checksum`, `update`, `combine` and `parallel_checksum` always finish. The package never panics,
   apart from testing on each call that a checksum passed to `update` or `combine` is in range.
 - `checksum`, `update` and `combine` never allocate, and nor does scanning a share in
-  `parallel_checksum`. Handing the shares to threads may.
+  `parallel_checksum`. Handing the shares to threads may. The compiler checks this for this
+  project's native code, and not again in your program or for JavaScript.
+
+The proofs are about the package's source. They trust the compiler for the vector instructions and
+the runtime for the threads, and they don't cover the demo.
 
 ## What's only tested
-- Checksums equal the bit-at-a-time calculation in tests/reference.tests. That's tried for every
-  width and bit order at every length up to 264 bytes and at some up to 1,600, on generated models
-  and data, and on 31 published checksums.
-- Optimized builds, with and without AVX-512, agree with the standard library's CRCs at every length
-  up to 2,048 bytes, for every width and bit order that it has, and on a gigabyte on real threads.
-- Updating or combining gives the checksum of the whole, including for empty and uneven pieces.
-  For sizes too large to scan, up to 2^56, combining is quick and gives the same in either grouping.
-- The demo finds flipped bits and files that were cut short, extended or zeroed, and verifies a
-  gigabyte within ten seconds.
+- That definition.stet is what other people mean by a CRC. The package gives 31 published checksums,
+  and agrees with a second bit-at-a-time calculation, tests/reference.stet, for every width and bit
+  order.
+- The real vector instructions, with and without AVX-512, for every width and bit order, at every
+  length up to 2,048 bytes and at 100,000. They're compared with the standard library's CRCs, or with
+  the bit-at-a-time calculation for widths from 33 to 64 with the highest bit first, and for the
+  published models, such as CRC-64/ECMA-182.
+- Real threads, on a gigabyte, against two of the standard library's CRCs.
+- That combining is quick for sizes up to 2^56.
+- That a gigabyte is verified within ten seconds, even on one core, by the demo's `stet build`, and by
+  the development build, plain build and release of a program that imports the package. That release
+  has to keep the vector code. Nothing times JavaScript.
+- The demo finds flipped bits and files that were cut short, extended or zeroed. It gives no wrong
+  verdict on a failing disk, and none at all on a file that changes while it's read. A crash while it
+  saves leaves the old catalogue or the new one.
