@@ -209,7 +209,6 @@ proof fn byte_joins(divisor: Divisor, register: u64, word: u64, k: Int) {
     == divisor.after_zeros(register ^ (word & low_bits(8 * k + 8)), k + 1)
 
   byte = u64(byte_of(word, k)) <<% (8 * k)
-  prove register ^ (word & low_bits(8 * k + 8)) == before ^ byte by bits
   zeros_move_bytes_down(divisor, byte, k)
   zeros_are_linear(divisor, before, byte, k)
   zeros_add(divisor, before ^ byte, k, 1)

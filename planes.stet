@@ -147,8 +147,6 @@ inline fn exchange_halves(rows: [[u64; 8]; 8]) -> [[u64; 8]; 8] {
   for r in 0..8 {
     row = interleave_halves(row_of(rows[r % 4]), row_of(rows[r % 4 + 4]), r & 4)
     for k in 0..8 {
-      invariant every c in 0..k { is_exchanged(out[r][c], rows, r, c, 4) }
-
       proof interleaving_exchanges(rows, r, k, row)
       out[r][k] = row.load_le64(8 * k)
     }

@@ -151,6 +151,5 @@ proof fn block_is_transposed(
   (row_1, place_1) = (traded(j, r, 2), traded(r, j, 2))
   (row_2, place_2) = (traded(row_1, place_1, 4), traded(place_1, row_1, 4))
   prove traded(row_2, place_2, 1) == r and traded(place_2, row_2, 1) == j by bits
-  unfold is_exchanged(pairs[j][k], halves, j, k, 2)
   unfold is_loaded(bytes[row_2][k], block, row_2, k)
 }

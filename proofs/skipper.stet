@@ -300,7 +300,6 @@ proof fn power_skips_one_bit(divisor: Divisor, count: Int, k: Int) {
 
   (aligned, e) = (shifted(divisor.polynomial, 1, 8 * count), exponent(k, divisor.is_reflected))
   layout_switches_back(1, divisor.is_reflected)
-  unfold divisor.after_zeros(switched(1, divisor.is_reflected), count)
   term_is_shift(divisor, aligned, k)
   term_is_laid_out(aligned, k, divisor.is_reflected)
   short_shift(divisor.polynomial, 1, e)
@@ -373,8 +372,6 @@ spec fn low_digits(count: Size, k: Int) -> Int {
 proof fn first_powers(divisor: Divisor) {
   claim power_for(divisor, 0) == switched(1, divisor.is_reflected)
   claim power_for(divisor, 1) == switched(1 << 8, divisor.is_reflected)
-
-  no_zeros(divisor, switched(1, divisor.is_reflected))
 }
 
 proof fn place_is_a_shift(k: Int) {
