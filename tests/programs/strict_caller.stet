@@ -5,8 +5,29 @@ import any_crc { Crc }
 must not panic
 
 fn main() -> u8 {
-  crc = Crc.new(any_crc.crc_32)
-  if resumed(crc, "1234", "56789") == 0xcbf4_3926 { 0 } else { 1 }
+  crc = Crc.new(any_crc.crc_32) catch _ { never }
+  pieces: [Str] = ["1234", "", "56789"]
+  checksums = [streamed(crc, pieces), combined(crc, pieces), u64(narrowed("123456789"))]
+  if checksums.all(checksum => checksum == 0xcbf4_3926) { 0 } else { 1 }
 }
 
-fn resumed(crc: Crc, first: [u8], second: [u8]) -> u64 { crc.update(crc.checksum(first), second) }
+// This and `combined` take any Crc, and between them pass back the result of every kind of call.
+fn streamed(crc: Crc, pieces: [Str]) -> u64 {
+  var checksum = crc.checksum([])
+  for piece in pieces { checksum = crc.update(checksum, piece) }
+  checksum
+}
+
+fn combined(crc: Crc, pieces: [Str]) -> u64 {
+  var checksum = crc.checksum([])
+  for piece in pieces {
+    checksum = crc.combine(checksum, crc.parallel_checksum(piece), piece.size)
+  }
+
+  checksum
+}
+
+fn narrowed(bytes: [u8]) -> u32 {
+  crc = Crc.new(any_crc.crc_32) catch _ { never }
+  u32(crc.checksum(bytes))
+}
