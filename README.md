@@ -122,6 +122,8 @@ the runtime for the threads, and they don't cover the demo.
 - That a gigabyte is verified within ten seconds, even on one core, by the demo's `stet build`, and by
   the development build, plain build and release of a program that imports the package. That release
   has to keep the vector code. Nothing times JavaScript.
+- That a program with `must not panic` can be released when it passes the results of these calls back
+  to `update` and `combine`.
 - The demo finds flipped bits and files that were cut short, extended or zeroed. It gives no wrong
   verdict on a failing disk, and none at all on a file that changes while it's read. A crash while it
   saves leaves the old catalogue or the new one.

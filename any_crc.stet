@@ -91,6 +91,9 @@ pub type Crc {
   wide_scanner: WideScanner,
   skipper: Skipper,
 }
+  // The claims imply this. But only as a `where` does it let a program that imports the package
+  // prove that a checksum is in range, as one that mustn't panic has to.
+  where fits(model.final_mask, width)
   claim @width == @model.width and is_valid(@model)
   claim @scanner.divisor == divisor_of(@model)
   claim @wide_scanner.divisor == @scanner.divisor and @skipper.divisor == @scanner.divisor
