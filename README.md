@@ -103,8 +103,9 @@ These hold for every model that `Crc.new` accepts, and for data of any length.
 - `checksum`, `update`, `combine` and `parallel_checksum` always finish. The package never panics,
   apart from testing on each call that a checksum passed to `update` or `combine` is in range.
 - `checksum`, `update` and `combine` never allocate, and nor does scanning a share in
-  `parallel_checksum`. Handing the shares to threads may. The compiler checks this for this
-  project's native code, and not again in your program or for JavaScript.
+  `parallel_checksum`. The loop that hands the shares to threads may, and no claim limits how much.
+  The compiler checks this for this project's native code, and not again in your program or for
+  JavaScript.
 
 The proofs are about the package's source. They trust the compiler for the vector instructions and
 the runtime for the threads, and they don't cover the demo.

@@ -258,7 +258,7 @@ fn Crc.checksum_in_shares(self, bytes: [u8], share_size: Size) -> u64 {
       registers[i] == divisor.after(0, share_of(bytes, share_size, i))
     }
 
-    registers[k] = @scan(0, bytes.chunk_up_to(k, share_size))
+    registers[k] = @scan_share(bytes, share_size, k)
   })
 
   // The shares were scanned from 0, so each just adds to what the earlier ones leave behind.
@@ -272,6 +272,16 @@ fn Crc.checksum_in_shares(self, bytes: [u8], share_size: Size) -> u64 {
 
   proof register_gives_crc(@model, bytes)
   @checksum_from(register)
+}
+
+// This is all of a thread's work on share k.
+fn Crc.scan_share(self, bytes: [u8], share_size: Size, k: Size) -> u64 {
+  require share_size > 0, k < bytes.size.ceil_div(share_size)
+
+  claim result == @scanner.divisor.after(0, share_of(bytes, share_size, k))
+  claim never allocates
+
+  @scan(0, bytes.chunk_up_to(k, share_size))
 }
 
 // Says whether a number fits this CRC's width, as every checksum does. Ask this of a stored
