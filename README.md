@@ -118,7 +118,8 @@ the runtime for the threads, and they don't cover the demo.
   length up to 2,048 bytes and at 100,000. They're compared with the standard library's CRCs, or with
   the bit-at-a-time calculation for widths from 33 to 64 with the highest bit first, and for the
   published models, such as CRC-64/ECMA-182.
-- Real threads, on a gigabyte, against two of the standard library's CRCs.
+- Real threads, on a gigabyte, against two of the standard library's CRCs, and that
+  `parallel_checksum` gives them some of the work.
 - That combining is quick for sizes up to 2^56.
 - That a gigabyte is verified within ten seconds, even on one core, by the demo's `stet build`, and by
   the development build, plain build and release of a program that imports the package. That release

@@ -1,8 +1,10 @@
 // A test runs a parallel loop in order, so this program checks a gigabyte on real threads, against
-// the standard library's CRCs.
+// the standard library's CRCs. It also checks that those threads take some of the work.
 import any_crc { Crc, Model }
+import cores
 import crc as standard
 import random
+import unix
 
 fn main() {
   var rng = random.new(1)
@@ -22,4 +24,29 @@ fn main() {
 
   expected = standard.HighCrc.of(0x10_2899, 21).update_raw(0x1_2345, bytes)
   if odd.parallel_checksum(bytes) != u64(expected) { panic("the 21-bit CRC differs") }
+  if cores.count() > 1 and not shares_its_work(xz, bytes) { panic("one thread did all the work") }
+}
+
+// Goes by the calling thread's CPU time, which two cores would halve. A parallel loop may get no
+// help while every CPU is busy, so this keeps trying.
+fn shares_its_work(crc: Crc, bytes: [u8]) -> Bool {
+  var alone = 1h
+  for _ in 0..5 { alone = min(alone, cpu_time(() => crc.checksum(bytes))) }
+
+  deadline = Clock.monotonic() + 1m
+  while Clock.monotonic() < deadline {
+    shared = cpu_time(() => crc.parallel_checksum(bytes))
+    alone = min(alone, cpu_time(() => crc.checksum(bytes)))
+    if shared < alone * 2 / 3 { return true }
+  }
+
+  false
+}
+
+fn cpu_time(check: fn() -> u64) -> Duration {
+  start = unix.Process.read_clock(:thread)
+  checksum = check()
+  took = 1us * ((unix.Process.read_clock(:thread) - start) / 1000)
+  Console.print("{checksum.hex(16)} took {took}")
+  took
 }
