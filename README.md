@@ -124,6 +124,7 @@ the runtime for the threads, and they don't cover the demo.
 - That a gigabyte is verified within ten seconds, even on one core, by the demo's `stet build`, and by
   the development build, plain build and release of a program that imports the package. That release
   has to keep the vector code. Nothing times JavaScript.
+- That `update` and `combine` do panic on a checksum that's out of range.
 - That a program with `must not panic` can be released when it passes the results of these calls back
   to `update` and `combine`.
 - The demo finds flipped bits and files that were cut short, extended or zeroed. It gives no wrong

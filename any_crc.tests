@@ -1,4 +1,6 @@
 import random
+import sim
+import tasks
 import ./tests/reference { bit_at_a_time, published }
 
 const narrow = Model {
@@ -223,4 +225,27 @@ test "a number is in range only if it fits the width" {
   expect Crc.new(narrow).is_in_range(0x1f)
   expect not Crc.new(narrow).is_in_range(0x20)
   expect Crc.new(Model { ..narrow, width: 64 }).is_in_range(u64.max_value())
+}
+
+test "a checksum with a bit beyond the width is refused, and not cut down" {
+  width = each(1, 5, 8, 32, 63)
+  crc = AnyModel {
+    width,
+    polynomial: 1,
+    initial: 0,
+    reflect_input: each(false, true),
+    reflect_output: false,
+    final_mask: 0,
+  }.crc()
+
+  too_wide = u64(1) << each(width, 63)
+  sim.allow_panics(3)
+  expect panics(() => crc.update(too_wide, "1"))
+  expect panics(() => crc.combine(too_wide, 0, 1))
+  expect panics(() => crc.combine(0, too_wide, 1))
+}
+
+fn panics(call: concurrent fn() -> u64) -> Bool {
+  _ = tasks.isolated(call) catch stop { return stop.reason is :panic }
+  false
 }
