@@ -212,6 +212,7 @@ test "shares of any size and number give the checksum of the whole" {
 }
 
 test "a parallel checksum equals a serial one on either side of each threshold" {
+  set_time_limit(120s)  // It runs 128 MiB through emulated vectors.
   var rng = random.new(6)
   crc = Crc.new(Model { ..narrow, width: 61, polynomial: rng.next() >> 3 })
   most = max_shares * min_share_size
