@@ -15,6 +15,12 @@
   same way. Both get the scalar lanes, which keeps the rule above but makes that plain build about
   three times slower than its release. `always_use_vectors` makes the other choice. Is that the
   right default?
+- A release uses the vector lanes wherever there are vectors. With those of only 16 bytes, as in Wasm
+  or on x86 without AVX2, a wide CRC is slower that way than in the scalar lanes. Using them only
+  where `has_avx512()` is true would mend that, and this project's development builds too, but would
+  make a machine with just AVX2 two to four times slower. Which machines matter most?
+- "Survived on disk" is taken to mean what the system returns when the file is read. If it has the
+  file cached, the demo's `verify` checks that copy, and not the disk's. Should it bypass the cache?
 
 ## Rules that must always hold
 1. I get the same check as the slow, bit-at-a-time calculation, for any width from 1 to 64, any
@@ -31,6 +37,9 @@
 - The polynomial may be even or zero. Such a CRC is weak, but it's computed and combined correctly.
 - Data and the sizes given to `combine` are in whole bytes.
 - `combine` can't tell whether the size that it's given is really the second piece's.
-- The demo's `make` replaces an existing file, all at once or not at all.
+- The demo's `make` replaces an existing file, all at once or not at all. If it's killed, even by
+  Ctrl-C, it leaves a hidden partial file, which the next `make` of that name removes.
 - The demo's `verify` calls a file that isn't a catalogue damaged, and gives no verdict (exit code 2)
-  on one that changes while it's read.
+  on one whose size or modification time changes while it's read. It can miss a change during the
+  read that alters neither, as one through a memory map may.
+- The demo may exit with 101 if it can't write its output.

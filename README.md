@@ -81,7 +81,10 @@ times for a gigabyte of CRC-64/XZ on one core, in a program that imports the pac
 | `stet release` | vector | 0.2 |
 | `stet build`, with `Crc.new(model, always_use_vectors: true)` | vector | 0.2 |
 | `stet build` | scalar | 0.5 |
+| `stet build` for Wasm | scalar | 0.9 |
+| `stet release` for Wasm | vector | 1.3 |
 | `stet run` or `stet build --dev` | scalar | 2 |
+| `stet release`, on an x86 processor without AVX2 | vector | 3.3 |
 | JavaScript | scalar | 6 to 9 |
 
 With `always_use_vectors`, a development build emulates the vectors, and takes about 40 seconds. So
@@ -117,7 +120,8 @@ the runtime for the threads, and they don't cover the demo.
 - The real vector instructions, with and without AVX-512, for every width and bit order, at every
   length up to 2,048 bytes and at 100,000. They're compared with the standard library's CRCs, or with
   the bit-at-a-time calculation for widths from 33 to 64 with the highest bit first, and for the
-  published models, such as CRC-64/ECMA-182.
+  published models, such as CRC-64/ECMA-182. That's on the machine that runs the tests, so on a recent
+  x86 nothing tries the code for arm64, Wasm or processors without AVX2.
 - Real threads, on a gigabyte, against two of the standard library's CRCs, and that
   `parallel_checksum` gives them some of the work.
 - That combining is quick for sizes up to 2^56.
@@ -128,5 +132,5 @@ the runtime for the threads, and they don't cover the demo.
 - That a program with `must not panic` can be released when it passes the results of these calls back
   to `update` and `combine`.
 - The demo finds flipped bits and files that were cut short, extended or zeroed. It gives no wrong
-  verdict on a failing disk, and none at all on a file that changes while it's read. A crash while it
+  verdict on a failing disk, and none at all on a file that grows while it's read. A crash while it
   saves leaves the old catalogue or the new one.
