@@ -1,6 +1,7 @@
 import random
 import sim
 import tasks
+import ./tests/models { AnyModel, each_shape_of_crc }
 import ./tests/reference { bit_at_a_time, published }
 
 const narrow = Model {
@@ -22,41 +23,6 @@ test "a model is refused if one of its numbers is too wide" {
   expect Crc.new(Model { ..narrow, polynomial: 0x20 }) fails :polynomial_too_wide
   expect Crc.new(Model { ..narrow, initial: 0x20 }) fails :initial_too_wide
   expect Crc.new(Model { ..narrow, final_mask: 0x20 }) fails :final_mask_too_wide
-}
-
-// A model whose numbers are generated at full size, and then cut down to its width.
-data AnyModel {
-  width: Width,
-  polynomial: u64,
-  initial: u64,
-  reflect_input: Bool,
-  reflect_output: Bool,
-  final_mask: u64,
-}
-
-fn AnyModel.crc(self) -> Crc {
-  largest = u64.max_value() >> (64 - @width)
-  Crc.new(Model {
-    width: @width,
-    polynomial: @polynomial & largest,
-    initial: @initial & largest,
-    reflect_input: @reflect_input,
-    reflect_output: @reflect_output,
-    final_mask: @final_mask & largest,
-  })
-}
-
-// Generated numbers lean toward simple ones, so this makes a CRC whose numbers are all noise. Each
-// choice of width and bit orders is a separate case of the test that calls it.
-fn each_shape_of_crc(edit rng: random.Rng) -> Crc {
-  AnyModel {
-    width: each(1..=64),
-    polynomial: rng.next(),
-    initial: rng.next(),
-    reflect_input: each(false, true),
-    reflect_output: each(false, true),
-    final_mask: rng.next(),
-  }.crc()
 }
 
 test "standard CRCs give their published checksums" {

@@ -26,6 +26,17 @@ pub fn bit_at_a_time(model: Model, bytes: [u8]) -> u64 {
   output ^ model.final_mask
 }
 
+// Deals the bytes out to blocks, and returns the checksum of each.
+pub fn block_checksums(model: Model, block_size: Int, bytes: [u8]) -> List<u64> {
+  var blocks = List<List<u8>>()
+  for at, byte in bytes {
+    if at % block_size == 0 { blocks.push([]) }
+    blocks[at / block_size].push(byte)
+  }
+
+  blocks.map(block => bit_at_a_time(model, block))
+}
+
 // Returns the CRCs that standards define, each with its published checksum of "123456789".
 pub fn published() -> List<(Model, u64)> {
   ones = u64.max_value()

@@ -1,0 +1,76 @@
+// A manifest has a checksum for each block of some data, so that damage can be traced to its block.
+part of any_crc
+
+pub type BlockSize = Int where it >= 1
+
+// The bytes from `start` up to, but not including, `end`.
+pub data ByteRange { start: Size, end: Size }
+
+// Why a manifest, or the data for one, was refused.
+pub type ManifestError = block_size_out_of_range
+
+ManifestError is Shown {
+  fn text(self) -> Text {
+    match self {
+      :block_size_out_of_range => "a block size must be from 1 to 2^63 - 1 bytes"
+    }
+  }
+}
+
+// The last block may be short, and empty data has none. It keeps a Model and not a Crc, whose
+// tables are larger than most manifests.
+pub type Manifest {
+  pub readonly model: Model,
+  pub readonly block_size: BlockSize,
+  pub readonly data_size: Size,
+  pub readonly checksums: List<u64>,
+}
+
+pub Manifest is Equal
+
+// Makes the manifest of bytes in memory, on all cores.
+pub fn Manifest.of(crc: Crc, block_size: Int, bytes: [u8]) -> Manifest fails ManifestError {
+  if block_size < 1 { fail :block_size_out_of_range }
+  checksums = crc.block_checksums(block_size, bytes)
+  Manifest { model: crc.model, block_size, data_size: bytes.size, checksums }
+}
+
+fn Crc.block_checksums(self, block_size: BlockSize, bytes: [u8]) -> List<u64> {
+  var checksums = List<u64>.filled(bytes.size.ceil_div(block_size), 0)
+  parallel.each_index(checksums.size, k => {
+    // A large block is divided again, since there may be fewer blocks than cores.
+    block = block_range(block_size, bytes.size, k)
+    checksums[k] = @parallel_checksum(bytes[block.start..block.end])
+  })
+
+  checksums
+}
+
+// Says where block k is in the data.
+pub fn Manifest.block(self, k: Size) -> ByteRange {
+  require k < @checksums.size
+
+  block_range(@block_size, @data_size, k)
+}
+
+fn block_range(block_size: BlockSize, data_size: Size, k: Size) -> ByteRange {
+  start = k * block_size
+  ByteRange { start, end: start + min(block_size, data_size - start) }
+}
+
+// Builds the tables for the manifest's CRC, as `Crc.new` does.
+pub fn Manifest.crc(self, always_use_vectors: Bool = false) -> Crc {
+  Crc.new(@model, always_use_vectors) catch _ { never }
+}
+
+// Returns the checksum of the whole data, from those of its blocks.
+pub fn Manifest.whole_checksum(self) -> u64 {
+  crc = @crc()
+  var whole = crc.checksum([])
+  for k, checksum in @checksums {
+    block = @block(k)
+    whole = crc.combine(whole, checksum, block.end - block.start)
+  }
+
+  whole
+}

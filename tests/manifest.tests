@@ -1,0 +1,48 @@
+import any_crc { ByteRange, Crc, Manifest, Model }
+import random
+import ./models { AnyModel, SmallBlockSize, digits_manifest, xmodem }
+import ./reference { bit_at_a_time, block_checksums }
+
+test "a manifest has each block's checksum, and gives that of the whole" {
+  manifest = digits_manifest()
+  expect manifest.model == any_crc.crc_32 and manifest.block_size == 4 and manifest.data_size == 9
+  expect manifest.checksums == [0x9be3_e0a3, 0x7e52_5607, 0x8d07_6785]
+  expect manifest.block(1) == ByteRange { start: 4, end: 8 }
+  expect manifest.block(2) == ByteRange { start: 8, end: 9 }
+  expect manifest.whole_checksum() == 0xcbf4_3926
+}
+
+test "a block size under 1 is refused" {
+  block_size = each(0, -1, Int.min_value())
+  expect Manifest.of(Crc.new(xmodem), block_size, each("", "1")) fails :block_size_out_of_range
+}
+
+test "a block may be far larger than the data" {
+  manifest = Manifest.of(Crc.new(any_crc.crc_32), each(9, 10, Int.max_value()), "123456789")
+  expect manifest.checksums == [0xcbf4_3926] and manifest.whole_checksum() == 0xcbf4_3926
+}
+
+test "empty data has no blocks, but has a checksum" {
+  manifest = Manifest.of(Crc.new(Model { ..xmodem, initial: 0xffff }), 4, [])
+  expect manifest.checksums.is_empty() and manifest.whole_checksum() == 0xffff
+}
+
+test "a manifest's checksums equal the bit-at-a-time ones" (
+  model: AnyModel,
+  block_size: SmallBlockSize,
+  bytes: List<u8>,
+) {
+  crc = model.crc()
+  manifest = Manifest.of(crc, block_size, bytes)
+  expect manifest.checksums == block_checksums(crc.model, block_size, bytes)
+  expect manifest.whole_checksum() == bit_at_a_time(crc.model, bytes)
+}
+
+test "blocks that are long enough for lanes or shares have the bit-at-a-time checksums" {
+  var rng = random.new(1)
+  (crc, bytes) = (Crc.new(any_crc.crc_64_xz), rng.bytes(300_000))
+  block_size = each(513, 65_536, 200_001)
+  manifest = Manifest.of(crc, block_size, bytes)
+  expect manifest.checksums == block_checksums(crc.model, block_size, bytes)
+  expect manifest.whole_checksum() == bit_at_a_time(crc.model, bytes)
+}
