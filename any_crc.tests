@@ -216,3 +216,12 @@ fn panics(call: concurrent fn() -> u64) -> Bool {
   _ = tasks.isolated(call) catch stop { return stop.reason is :panic }
   false
 }
+
+// No such stream could be scanned, so this starts near its end.
+test "an indexer refuses a piece that takes it past the largest size" {
+  crc = Crc.new(crc_32)
+  var indexer = Indexer { crc, block_size: 1 << 60, size: (1 << 56) - 1, checksums: [0] }
+  expect indexer.add("12") fails :data_too_large
+  indexer.add("1")
+  expect indexer.finish().data_size == 1 << 56
+}

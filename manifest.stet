@@ -7,12 +7,13 @@ pub type BlockSize = Int where it >= 1
 pub data ByteRange { start: Size, end: Size }
 
 // Why a manifest, or the data for one, was refused.
-pub type ManifestError = block_size_out_of_range
+pub type ManifestError = block_size_out_of_range | data_too_large
 
 ManifestError is Shown {
   fn text(self) -> Text {
     match self {
       :block_size_out_of_range => "a block size must be from 1 to 2^63 - 1 bytes"
+      :data_too_large => "data can have at most 2^56 bytes"
     }
   }
 }
