@@ -1,6 +1,6 @@
 // What the package is tested against. It shares no code with the package, and should stay slow and
 // obvious.
-import any_crc { Model }
+import any_crc { ByteRange, Model, Report }
 
 fn bit(number: u64, position: Int) -> Bool { (number >> position) & 1 == 1 }
 
@@ -35,6 +35,25 @@ pub fn block_checksums(model: Model, block_size: Int, bytes: [u8]) -> List<u64> 
   }
 
   blocks.map(block => bit_at_a_time(model, block))
+}
+
+// Decides for each of the original's bytes whether its block is damaged, and lists the runs of
+// those.
+pub fn byte_by_byte_report(model: Model, block_size: Int, original: [u8], now: [u8]) -> Report {
+  is_damaged = List.filled_by(original.size, at => {
+    start = at - at % block_size
+    end = min(start + block_size, original.size)
+    now.size < end
+      or bit_at_a_time(model, now[start..end]) != bit_at_a_time(model, original[start..end])
+  })
+
+  var damaged = List<ByteRange>(), at: Size = 0
+  for run in is_damaged.chunks_by(flag => flag) {
+    if run[0] { damaged.push(ByteRange { start: at, end: at + run.size }) }
+    at += run.size
+  }
+
+  Report { damaged, surplus: if now.size > original.size { now.size - original.size } else { 0 } }
 }
 
 // Returns the CRCs that standards define, each with its published checksum of "123456789".
