@@ -2,7 +2,7 @@
 
 pub module
 
-part definition, manifest, indexer, comparing, proofs/any_crc, proofs/damage
+part definition, manifest, indexer, comparing, saving, proofs/any_crc, proofs/damage
 
 import parallel
 import ./division { Divisor }

@@ -7,13 +7,29 @@ pub type BlockSize = Int where it >= 1
 pub data ByteRange { start: Size, end: Size }
 
 // Why a manifest, or the data for one, was refused.
-pub type ManifestError = block_size_out_of_range | data_too_large
+pub type ManifestError =
+  | block_size_out_of_range
+  | data_too_large
+  | invalid_model(InvalidModel)
+  | wrong_block_count
+  | impossible_checksum
+  | no_signature
+  | wrong_size
+  | wrong_checksum
+  | invalid_reflection
 
 ManifestError is Shown {
   fn text(self) -> Text {
     match self {
       :block_size_out_of_range => "a block size must be from 1 to 2^63 - 1 bytes"
       :data_too_large => "data can have at most 2^56 bytes"
+      :invalid_model(reason) => "{reason}"
+      :wrong_block_count => "the number of checksums isn't the number of blocks"
+      :impossible_checksum => "a block has a checksum that no data of its size could have"
+      :no_signature => "it doesn't begin as a manifest does"
+      :wrong_size => "its size isn't that of any manifest"
+      :wrong_checksum => "its own checksum is wrong"
+      :invalid_reflection => "a reflection must be 0 or 1"
     }
   }
 }
@@ -45,6 +61,20 @@ fn Crc.block_checksums(self, block_size: BlockSize, bytes: [u8]) -> List<u64> {
   })
 
   checksums
+}
+
+// Makes a manifest from checksums that the caller already has, such as those of a file's shares.
+pub fn Manifest.from_checksums(
+  model: Model,
+  block_size: Int,
+  data_size: Size,
+  take checksums: List<u64>,
+) -> Manifest fails ManifestError {
+  crc = Crc.new(model) catch reason { fail :invalid_model(reason) }
+  if block_size < 1 { fail :block_size_out_of_range }
+  if checksums.size != data_size.ceil_div(block_size) { fail :wrong_block_count }
+  if not checksums.all(checksum => crc.is_in_range(checksum)) { fail :impossible_checksum }
+  Manifest { model, block_size, data_size, checksums }
 }
 
 // Says where block k is in the data.
