@@ -73,9 +73,39 @@ pub fn Manifest.from_checksums(
   crc = Crc.new(model) catch reason { fail :invalid_model(reason) }
   if block_size < 1 { fail :block_size_out_of_range }
   if checksums.size != data_size.ceil_div(block_size) { fail :wrong_block_count }
-  if not checksums.all(checksum => crc.is_in_range(checksum)) { fail :impossible_checksum }
+  for k, checksum in checksums {
+    block = block_range(block_size, data_size, k)
+    if not crc.is_possible(checksum, block.end - block.start) { fail :impossible_checksum }
+  }
+
   Manifest { model, block_size, data_size, checksums }
 }
+
+// Says whether any data of this size has this checksum. Not every number in range is one, if the
+// data has fewer bits than the CRC, or the polynomial is even.
+fn Crc.is_possible(self, checksum: u64, size: Size) -> Bool {
+  if not @is_in_range(checksum) { return false }
+  if 8 * size >= @width and @model.polynomial & 1 == 1 { return true }
+
+  // Each bit of data shifts the remainder, and chooses whether the polynomial is added to it. So
+  // this takes away what's left of the initial value, and then each of those additions, latest
+  // first.
+  padding = 64 - @width
+  var rest = switch_layout(@register_from(checksum), @model.reflect_input)
+  if size < 8 { rest ^= (@model.initial <<% padding) <<% (8 * size) }
+  var added = @model.polynomial <<% padding
+  for _ in 0..8 * size {
+    if added == 0 { break }
+
+    // Earlier additions have been shifted further, so only this one can have set its lowest bit.
+    if rest & lowest_one(added) != 0 { rest ^= added }
+    added = added <<% 1
+  }
+
+  rest == 0
+}
+
+fn lowest_one(bits: u64) -> u64 { bits & (0 -% bits) }
 
 // Says where block k is in the data.
 pub fn Manifest.block(self, k: Size) -> ByteRange {

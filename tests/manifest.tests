@@ -1,6 +1,6 @@
 import any_crc { ByteRange, Crc, Manifest, Model }
 import random
-import ./models { AnyModel, SmallBlockSize, digits_manifest, xmodem }
+import ./models { AnyModel, SmallBlockSize, digits_manifest, each_shape_of_crc, xmodem }
 import ./reference { bit_at_a_time, block_checksums }
 
 test "a manifest has each block's checksum, and gives that of the whole" {
@@ -45,4 +45,45 @@ test "blocks that are long enough for lanes or shares have the bit-at-a-time che
   manifest = Manifest.of(crc, block_size, bytes)
   expect manifest.checksums == block_checksums(crc.model, block_size, bytes)
   expect manifest.whole_checksum() == bit_at_a_time(crc.model, bytes)
+}
+
+test "a block's checksum is accepted exactly if some data of its size has it" {
+  var rng = random.new(2)
+  (width, size) = each((1, 1), (5, 1), (8, 1), (9, 1), (10, 2), (10, 7), (10, 8), (10, 9))
+  (reflect_input, reflect_output) = each((false, false), (true, true), (true, false))
+  crc = AnyModel {
+    width,
+    polynomial: each(0, 0x233, 0x2ac),
+    initial: rng.next() | 1,
+    reflect_input,
+    reflect_output,
+    final_mask: rng.next(),
+  }.crc()
+
+  // For these widths, varying the last two bytes gives every checksum that there is.
+  var block = List<u8>.filled(size, 0), possible = Set<u64>()
+  for number in 0..1 << (8 * min(size, 2)) {
+    if size > 1 { block[size - 2] = u8(number >> 8) }
+    block[size - 1] = u8.wrap(number)
+    possible.add(crc.checksum(block))
+  }
+
+  for number in 0..=1 << width {
+    if possible.has(u64(number)) {
+      expect Manifest.from_checksums(crc.model, size, size, [u64(number)]) succeeds
+    } else {
+      expect Manifest.from_checksums(crc.model, size, size, [
+        u64(number),
+      ]) fails :impossible_checksum
+    }
+  }
+}
+
+test "the true checksums of short blocks are accepted, for every width and bit order" {
+  var rng = random.new(3)
+  crc = each_shape_of_crc(edit rng)
+  for block_size in 1..=9 {
+    manifest = Manifest.of(crc, block_size, rng.bytes(50))
+    expect Manifest.from_checksums(crc.model, block_size, 50, manifest.checksums) == manifest
+  }
 }

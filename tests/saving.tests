@@ -115,3 +115,8 @@ test "whatever loads saves as the same bytes, and can be used" (
   expect manifest.crc().is_in_range(manifest.whole_checksum())
   expect manifest.compare([]).is_intact() == (manifest.data_size == 0)
 }
+
+test "a checksum that no block of its size could have is refused" {
+  expect refusal_of(:first_checksum, 0) is none              // Four bytes can have any CRC-32.
+  expect refusal_of(:data_size, 10) == :impossible_checksum  // No two bytes have that of "9".
+}
