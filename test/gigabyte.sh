@@ -24,9 +24,8 @@ verifies_in_time "$folder/catalogue"
 # makes. Its release has to prove the scanners' claims again, without this project's proofs/found.
 package=$(pwd)
 stet new "$folder/caller" tool empty
-for name in main stars; do
-  sed 's|^import any_crc|import stars/any_crc|' "src/catalogue/$name.stet" \
-    > "$folder/caller/src/$name.stet"
+for source in src/catalogue/*.stet; do
+  sed 's|^import any_crc|import stars/any_crc|' "$source" > "$folder/caller/src/${source##*/}"
 done
 (
   cd "$folder/caller"

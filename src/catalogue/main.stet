@@ -1,19 +1,27 @@
+import any_crc { BlockSize }
 import cli
 import io
+import ./blocks
 import ./stars
 
 // Makes star catalogues, and checks that they have survived on disk.
 type Command =
   | make(file: cli.File, Make)  // save a catalogue of made-up stars
-  | verify(file: cli.File)      // exit with 0 if it's intact, or 1 if it's damaged
+  | verify(file: cli.File)  // exit with 0 if it's intact, or 1 if it's damaged
+  | index(file: cli.File, manifest: cli.File, Index)  // save each block's checksum
 
 data Make {
   stars: Size = 67_108_864,  // how many, at 16 bytes each
   seed: Int = 0,             // chooses the stars
 }
 
+data Index {
+  block_size: BlockSize = 65536,  // in bytes
+}
+
 Command is cli.Cli
 Make is cli.Cli
+Index is cli.Cli
 
 fn main() -> u8 {
   command = cli.read<Command>("catalogue") catch e { return cli.report(e) }
@@ -34,10 +42,23 @@ fn run(command: Command) -> u8 {
         )
         0
       }
-      :damaged(damage) => {
-        Console.print("DAMAGED: {damage}")
-        1
+      :damaged(damage) => print_damage(damage)
+    }
+    :index(file, list, options) => match blocks.index(
+      file.path(),
+      list.path(),
+      options.block_size,
+    ) {
+      :indexed(manifest) => {
+        Console.print("indexed {manifest.checksums.size} blocks")
+        0
       }
+      :damaged(damage) => print_damage(damage)
     }
   }
+}
+
+fn print_damage(damage: stars.Damage) -> u8 {
+  Console.print("DAMAGED: {damage}")
+  1
 }

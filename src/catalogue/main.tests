@@ -1,3 +1,4 @@
+import any_crc { Crc, Manifest }
 import crc
 import server/scenarios {
   CommandResult, check_all_or_nothing, read_file_bytes, run_command, write_file,
@@ -75,5 +76,91 @@ test "a catalogue is replaced all at once or not at all" with scenarios {
   scenarios.run(main, autostart: false, () => {
     _ = saved_catalogue(2)
     check_all_or_nothing("make sky --stars 3 --seed 1")
+  })
+}
+
+fn contents(name: Str) -> List<u8> { read_file_bytes(name) else panic("{name} is missing") }
+
+fn flip_bits(name: Str, positions: [Int]) {
+  var bytes = contents(name)
+  for at in positions { bytes[at] ^= 1 }
+  write_file(name, bytes)
+}
+
+fn refused(message: Str) -> CommandResult {
+  CommandResult { exit_code: 2, stderr: "catalogue: {message}\n" }
+}
+
+// Saves a catalogue of 25 blocks as sky, with its manifest as list and a copy as spare.
+fn large_catalogue() -> List<u8> {
+  expect run_command("make sky --stars 100003 --seed -7").exit_code == 0
+  expect run_command("index sky list") == CommandResult { stdout: "indexed 25 blocks\n" }
+  write_file("spare", contents("sky"))
+  contents("sky")
+}
+
+// Does the same with 64 bytes, in blocks of 10.
+fn small_catalogue() -> List<u8> {
+  write_file("spare", saved_catalogue(3))
+  expect run_command("index sky list --block-size 10").stdout == "indexed 7 blocks\n"
+  contents("sky")
+}
+
+test "index saves a manifest with blocks of 64 KiB" with scenarios {
+  scenarios.run(main, autostart: false, () => {
+    sky = large_catalogue()
+    expect sky.size == 1_600_064 and contents("list").size == 280
+    expect Manifest.load(contents("list")).checksums
+      == sky.chunks(65536).map(block => crc.crc64(0, block))
+  })
+}
+
+test "index covers every byte, however the blocks fall among shares and reads" with scenarios {
+  block_size = each(7, 1000, 10_001, 262_144, 262_145, 320_016, Int.max_value())
+  scenarios.run(main, autostart: false, () => {
+    expected = Manifest.of(Crc.new(any_crc.crc_64_xz), block_size, saved_catalogue(20_000))
+    expect run_command("index sky list --block-size {block_size}")
+      == CommandResult { stdout: "indexed {expected.checksums.size} blocks\n" }
+    expect contents("list") == expected.save()
+  })
+}
+
+test "index refuses a bad block size" with scenarios {
+  scenarios.run(main, autostart: false, () => {
+    _ = saved_catalogue(1)
+    for size in ["0", "-1", "4k", "1,000", "1.5", "9223372036854775808"] {
+      answer = run_command("index sky list --block-size {size}")
+      expect answer.exit_code == 2 and answer.stderr.contains("--block-size")
+      expect answer.stdout == "" and read_file_bytes("list") is none
+    }
+  })
+}
+
+test "index doesn't save over the catalogue" with scenarios {
+  name = each("sky", "./sky")
+  scenarios.run(main, autostart: false, () => {
+    sky = large_catalogue()
+    expect run_command("index sky {name}")
+      == refused("the catalogue and its manifest can't be the same file")
+    expect contents("sky") == sky
+  })
+}
+
+test "index answers as verify does for a damaged catalogue, and saves nothing" with scenarios {
+  scenarios.run(main, autostart: false, () => {
+    sky = small_catalogue()
+    list = contents("list")
+    for damaged in [sky[1..], sky[..63], sky[..48]] {
+      verdict = verify(damaged)
+      expect verdict.exit_code == 1 and run_command("index sky list") == verdict
+      expect contents("list") == list
+    }
+  })
+}
+
+test "a manifest is replaced all at once or not at all" with scenarios {
+  scenarios.run(main, autostart: false, () => {
+    _ = small_catalogue()
+    check_all_or_nothing("index sky list --block-size 32")
   })
 }
