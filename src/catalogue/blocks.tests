@@ -25,3 +25,23 @@ test "a catalogue that changes while it's read isn't indexed" {
   expect index("sky", "list", 8) fails io.Error { reason: :changed, .. }
   expect not io.exists("list")
 }
+
+test "a file that changes while it's compared gets no report" {
+  _ = stars.make("sky", 2, 0)
+  _ = index("sky", "list", 8)
+  manifest = read_manifest("list")
+  grow_after_first_look()
+  expect compare(io.open("sky"), manifest) fails io.Error { reason: :changed, .. }
+}
+
+test "a failing disk never brings the wrong report" {
+  _ = stars.make("sky", 2, 0)
+  _ = index("sky", "list", 16)
+  io.open_to_write("sky").write_at(20, "wrong")
+  expected = Report { damaged: [any_crc.ByteRange { start: 16, end: 32 }], surplus: 0 }
+  expect locate("sky", "list") == expected
+  simulate(() => {
+    report = some(locate("sky", "list")) catch io.Error(_) { none }
+    expect report is none or report == expected
+  })
+}

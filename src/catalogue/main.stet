@@ -1,4 +1,4 @@
-import any_crc { BlockSize }
+import any_crc { BlockSize, Report }
 import cli
 import io
 import ./blocks
@@ -9,6 +9,7 @@ type Command =
   | make(file: cli.File, Make)  // save a catalogue of made-up stars
   | verify(file: cli.File)  // exit with 0 if it's intact, or 1 if it's damaged
   | index(file: cli.File, manifest: cli.File, Index)  // save each block's checksum
+  | locate(file: cli.File, manifest: cli.File)  // list the damaged ranges of bytes
 
 data Make {
   stars: Size = 67_108_864,  // how many, at 16 bytes each
@@ -44,21 +45,34 @@ fn run(command: Command) -> u8 {
       }
       :damaged(damage) => print_damage(damage)
     }
-    :index(file, list, options) => match blocks.index(
-      file.path(),
-      list.path(),
-      options.block_size,
-    ) {
-      :indexed(manifest) => {
-        Console.print("indexed {manifest.checksums.size} blocks")
-        0
-      }
-      :damaged(damage) => print_damage(damage)
+    :index(file, manifest, options) =>
+      print_indexing(blocks.index(file.path(), manifest.path(), options.block_size))
+    :locate(file, manifest) => print_report(blocks.locate(file.path(), manifest.path()))
+  }
+}
+
+fn print_indexing(indexing: blocks.Indexing) -> u8 {
+  match indexing {
+    :indexed(manifest) => {
+      Console.print("indexed {manifest.checksums.size} blocks")
+      0
     }
+    :damaged(damage) => print_damage(damage)
   }
 }
 
 fn print_damage(damage: stars.Damage) -> u8 {
   Console.print("DAMAGED: {damage}")
+  1
+}
+
+fn print_report(report: Report) -> u8 {
+  if report.is_intact() {
+    Console.print("intact")
+    return 0
+  }
+
+  for range in report.damaged { Console.print("damaged {range.start}..{range.end}") }
+  if report.surplus > 0 { Console.print("surplus {report.surplus}") }
   1
 }

@@ -164,3 +164,57 @@ test "a manifest is replaced all at once or not at all" with scenarios {
     check_all_or_nothing("index sky list --block-size 32")
   })
 }
+
+fn not_intact(lines: Str) -> CommandResult { CommandResult { exit_code: 1, stdout: lines } }
+
+test "locate lists the damaged ranges, and index then keeps the manifest" with scenarios {
+  scenarios.run(main, autostart: false, () => {
+    _ = large_catalogue()
+    expect run_command("locate sky list") == CommandResult { stdout: "intact\n" }
+    flip_bits("sky", [0, 70_000, 1_600_063])
+    expect run_command("locate sky list")
+      == not_intact("damaged 0..131072\ndamaged 1572864..1600064\n")
+
+    (list, verdict) = (contents("list"), run_command("verify sky"))
+    expect verdict.exit_code == 1 and run_command("index sky list") == verdict
+    expect contents("list") == list
+  })
+}
+
+test "locate reports what's missing, and then any surplus" with scenarios {
+  scenarios.run(main, autostart: false, () => {
+    sky = large_catalogue()
+    write_file("sky", sky[..1_000_000])
+    expect run_command("locate sky list") == not_intact("damaged 983040..1600064\n")
+    write_file("sky", [])
+    expect run_command("locate sky list") == not_intact("damaged 0..1600064\n")
+    write_file("sky", sky + "12345".bytes)
+    expect run_command("locate sky list") == not_intact("surplus 5\n")
+    flip_bits("sky", [1])
+    expect run_command("locate sky list") == not_intact("damaged 0..65536\nsurplus 5\n")
+  })
+}
+
+test "locate takes any file, and a manifest of any CRC" with scenarios {
+  scenarios.run(main, autostart: false, () => {
+    write_file("list", Manifest.of(Crc.new(any_crc.crc_32), 4, "123456789").save())
+    write_file("digits", "X2345678X")
+    expect run_command("locate digits list") == not_intact("damaged 0..4\ndamaged 8..9\n")
+  })
+}
+
+test "a missing file or a refused manifest gets no verdict" with scenarios {
+  scenarios.run(main, autostart: false, () => {
+    _ = small_catalogue()
+    for command in ["index lost list", "locate lost list", "locate sky lost"] {
+      expect run_command(command) == refused("\"lost\": no such file or folder")
+    }
+
+    expect run_command("index sky lost/list").exit_code == 2
+    expect run_command("locate list sky")
+      == refused("the manifest is refused: it doesn't begin as a manifest does")
+    flip_bits("list", [80])
+    expect run_command("locate sky list")
+      == refused("the manifest is refused: its own checksum is wrong")
+  })
+}
