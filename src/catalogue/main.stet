@@ -2,6 +2,7 @@ import any_crc { BlockSize, Report }
 import cli
 import io
 import ./blocks
+import ./mending
 import ./stars
 
 // Makes star catalogues, and checks that they have survived on disk.
@@ -10,6 +11,7 @@ type Command =
   | verify(file: cli.File)  // exit with 0 if it's intact, or 1 if it's damaged
   | index(file: cli.File, manifest: cli.File, Index)  // save each block's checksum
   | locate(file: cli.File, manifest: cli.File)  // list the damaged ranges of bytes
+  | repair(file: cli.File, manifest: cli.File, spare: cli.File)  // copy those from a spare
 
 data Make {
   stars: Size = 67_108_864,  // how many, at 16 bytes each
@@ -48,6 +50,11 @@ fn run(command: Command) -> u8 {
     :index(file, manifest, options) =>
       print_indexing(blocks.index(file.path(), manifest.path(), options.block_size))
     :locate(file, manifest) => print_report(blocks.locate(file.path(), manifest.path()))
+    :repair(file, manifest, spare) => {
+      repair = mending.repair(file.path(), manifest.path(), spare.path())
+      Console.print("copied {repair.copied} bytes")
+      print_report(repair.report)
+    }
   }
 }
 

@@ -218,3 +218,61 @@ test "a missing file or a refused manifest gets no verdict" with scenarios {
       == refused("the manifest is refused: its own checksum is wrong")
   })
 }
+
+fn run_repair() -> CommandResult { run_command("repair sky list spare") }
+
+test "repair copies just the damaged blocks" with scenarios {
+  scenarios.run(main, autostart: false, () => {
+    _ = large_catalogue()
+    flip_bits("sky", [0, 70_000, 1_600_063])
+    flip_bits("spare", [500_000])
+    spare = contents("spare")
+    expect run_repair() == CommandResult { stdout: "copied 158272 bytes\nintact\n" }
+    expect run_command("verify sky").stdout == "intact: 100,003 stars, checksum 3eaaa5ee09a5a96f\n"
+    expect contents("spare") == spare
+  })
+}
+
+test "repair leaves a block alone if it's damaged in the spare too" with scenarios {
+  scenarios.run(main, autostart: false, () => {
+    var expected = large_catalogue()
+    flip_bits("sky", [0, 70_000, 1_600_063])
+    flip_bits("spare", [65_536])
+    expect run_repair() == not_intact("copied 92736 bytes\ndamaged 65536..131072\n")
+    expected[70_000] ^= 1
+    expect contents("sky") == expected
+  })
+}
+
+test "repair restores a lost end and cuts off surplus, but only with a true manifest"
+    with scenarios {
+  scenarios.run(main, autostart: false, () => {
+    sky = large_catalogue()
+    write_file("sky", sky[..1_000_000])
+    expect run_repair() == CommandResult { stdout: "copied 617024 bytes\nintact\n" }
+
+    write_file("sky", contents("sky") + "12345".bytes)
+    flip_bits("list", [100])
+    expect run_repair() == refused("the manifest is refused: its own checksum is wrong")
+    expect contents("sky") == sky + "12345".bytes
+
+    flip_bits("list", [100])
+    expect run_repair() == CommandResult { stdout: "copied 0 bytes\nintact\n" }
+    expect contents("sky") == sky
+  })
+}
+
+test "repair changes nothing if a file is missing, or is its own manifest" with scenarios {
+  scenarios.run(main, autostart: false, () => {
+    sky = small_catalogue() + [0]
+    write_file("sky", sky)
+    list = contents("list")
+    for operands in ["lost list spare", "sky lost spare", "sky list lost"] {
+      expect run_command("repair {operands}") == refused("\"lost\": no such file or folder")
+    }
+
+    expect run_command("repair list list spare")
+      == refused("the catalogue and its manifest can't be the same file")
+    expect contents("sky") == sky and contents("list") == list and read_file_bytes("lost") is none
+  })
+}

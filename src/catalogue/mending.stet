@@ -1,0 +1,125 @@
+// Mends a file in place from a spare copy. Only damaged blocks are ever written, so a crash can't
+// harm a sound one, and the next run finds what's left to do by comparing again.
+import any_crc { ByteRange, Crc, Manifest, Report }
+import io
+import ./blocks { Refusal }
+
+// Small blocks are read and written about this many bytes at a time.
+const batch_size = 256 << 10
+
+pub data Repair { copied: Size, report: Report }
+
+// Returns once the changes are on disk.
+pub fn repair(path: Path, manifest_path: Path, spare_path: Path) -> Repair {
+  if io.is_same_file(path, manifest_path) { fail Refusal.same_file }
+  manifest = blocks.read_manifest(manifest_path)
+  spare = io.open(spare_path)
+  var target = Target.open(path)
+
+  before = blocks.compare(target.file, manifest)
+  unmended = spare.fail_if_changed(() => copy_blocks(edit target, spare, manifest, before.damaged))
+  if before.surplus > 0 { target.cut_to(manifest.data_size) }
+
+  // Even if this run wrote nothing, an interrupted one may have left writes that aren't yet on
+  // disk.
+  target.file.sync()
+
+  // The report can't be worked out from what was copied, since a gap's zeros may be the right
+  // bytes.
+  report = blocks.compare(target.file, manifest)
+  target.fail_if_changed()
+  if has_new_damage(report, unmended) { fail target.file.error(:changed) }
+  Repair { copied: total_size(before.damaged) - total_size(unmended), report }
+}
+
+// Copies each damaged block that's sound in the spare, and returns the ranges that are left.
+fn copy_blocks(
+  edit target: Target,
+  spare: io.File,
+  manifest: Manifest,
+  damaged: [ByteRange],
+) -> List<ByteRange> {
+  (crc, spare_size) = (manifest.crc(), spare.size())
+  step = max(batch_size / manifest.block_size, 1) * manifest.block_size
+  var unmended = List<ByteRange>()
+  for range in damaged {
+    var done = range.start
+    end = min(range.end, spare_size)
+    for start in range.start..end by step {
+      // A whole block is held at once, so the bytes that are written are the ones that were
+      // checked.
+      batch = spare.read_exact(start, min(step, end - start)) else fail spare.error(:changed)
+      for run in sound_runs(manifest, crc, start, batch) {
+        target.write_at(run.start, batch[run.start - start..run.end - start])
+        if done < run.start { unmended.push(ByteRange { start: done, end: run.start }) }
+        done = run.end
+      }
+    }
+
+    if done < range.end { unmended.push(ByteRange { start: done, end: range.end }) }
+  }
+
+  unmended
+}
+
+// Returns the runs of blocks that are whole and match the manifest, in a batch that begins with the
+// block at `start`.
+fn sound_runs(manifest: Manifest, crc: Crc, start: Size, batch: [u8]) -> List<ByteRange> {
+  var runs = List<ByteRange>()
+  for k in start / manifest.block_size..manifest.checksums.size {
+    block = manifest.block(k)
+    if block.end > start + batch.size { break }
+    if crc.checksum(batch[block.start - start..block.end - start]) != manifest.checksums[k] {
+      continue
+    }
+
+    if runs.last() is some(last) and last.end == block.start {
+      runs[runs.size - 1].end = block.end
+    } else {
+      runs.push(block)
+    }
+  }
+
+  runs
+}
+
+// Says whether a report has anything that the repair didn't leave. That gives away a change that
+// came during one of the repair's own writes, and so has no modification time of its own.
+fn has_new_damage(report: Report, unmended: [ByteRange]) -> Bool {
+  report.surplus > 0 or report.damaged.any(range => not is_covered(range, unmended))
+}
+
+// The ranges have to be in order, and apart.
+fn is_covered(inner: ByteRange, ranges: [ByteRange]) -> Bool {
+  outer = ranges.get(ranges.partition_point(range => range.end < inner.end)) else return false
+  outer.start <= inner.start
+}
+
+fn total_size(ranges: [ByteRange]) -> Int { ranges.sum(range => range.end - range.start) }
+
+// The file that's being mended. It keeps track of its own changes, so as to notice anyone else's.
+type Target { file: io.File, last_seen: io.Stat }
+
+fn Target.open(path: Path) -> Target {
+  file = io.open_to_write(path, create: false)
+  Target { last_seen: file.stat(), file }
+}
+
+fn Target.fail_if_changed(self) {
+  now = @file.stat()
+  if now.size != @last_seen.size or now.modified != @last_seen.modified {
+    fail @file.error(:changed)
+  }
+}
+
+fn Target.write_at(edit self, at: Size, bytes: [u8]) {
+  @fail_if_changed()
+  @file.write_at(at, bytes)
+  @last_seen = @file.stat()
+}
+
+fn Target.cut_to(edit self, size: Size) {
+  @fail_if_changed()
+  @file.resize(size)
+  @last_seen = @file.stat()
+}
