@@ -1,8 +1,10 @@
 import any_crc { Crc, Manifest }
 import crc
 import server/scenarios {
-  CommandResult, check_all_or_nothing, read_file_bytes, run_command, write_file,
+  CommandResult, check_all_or_nothing, main_host, power_loss, read_file_bytes, run_command, wait,
+  write_file,
 }
+import sim
 
 test "a catalogue ends with the CRC-64 of all that comes before it" with scenarios {
   count = each(0, 1, 1000)
@@ -274,5 +276,92 @@ test "repair changes nothing if a file is missing, or is its own manifest" with 
     expect run_command("repair list list spare")
       == refused("the catalogue and its manifest can't be the same file")
     expect contents("sky") == sky and contents("list") == list and read_file_bytes("lost") is none
+  })
+}
+
+// Leaves only the blocks at 0 and 20 sound, and the file either cut short or too long.
+fn damage_small_catalogue(is_cut: Bool) {
+  flip_bits("sky", [15, 35, 45, 55, 63])
+  write_file("sky", if is_cut { copy contents("sky")[..37] } else { contents("sky") + [1, 2] })
+}
+
+test "a repair that's stopped harms no sound block, and the next finishes the job" with scenarios {
+  is_cut = each(false, true)
+  scenarios.run(main, autostart: false, () => {
+    sky = small_catalogue()
+    damage_small_catalogue(is_cut)
+    flip_bits("spare", [5, 25, 41])
+
+    first = simulate(run_repair)
+    now = contents("sky")
+    expect now[..10] == sky[..10] and now[20..30] == sky[20..30]
+    expect first.stdout is "" | "copied 34 bytes\ndamaged 40..50\n"
+    expect run_repair().stdout.ends_with(" bytes\ndamaged 40..50\n")
+  })
+}
+
+test "once a repair has answered, a power cut undoes nothing, even of an earlier run"
+    with scenarios {
+  is_cut = each(false, true)
+  scenarios.run(main, autostart: false, () => {
+    sky = small_catalogue()
+    damage_small_catalogue(is_cut)
+    if simulate(run_repair).exit_code != 0 {
+      // After a failed sync, the next run can't tell the lost bytes from saved ones (see NOTES.md).
+      if main_host().edit_disk(disk => disk.has_lost_writes()) { return }
+      expect run_repair().exit_code == 0
+    }
+
+    power_loss()
+    expect contents("sky") == sky
+  })
+}
+
+// Runs a repair, and does something else just before its nth file operation, if it has that many.
+fn repair_around<T: Owned>(operation: Int, other: concurrent fn() -> T) -> (CommandResult, T?) {
+  sim.pause_at_file_operation(operation, 1m, run_repair, _ => {
+    wait(1s)  // This gives any change a modification time of its own.
+    other()
+  })
+}
+
+test "repair gives no verdict on a file that something else changes" with scenarios {
+  does_damage = each(false, true)
+  scenarios.run(main, autostart: false, () => {
+    sky = small_catalogue()
+    var exit_codes = List<Int>()
+    for operation in 1..100 {
+      write_file("sky", sky)
+      damage_small_catalogue(is_cut: false)
+
+      positions: List<Int> = if does_damage { [5] } else { [] }
+      (answer, change) = repair_around(operation, () => flip_bits("sky", positions))
+      if answer.exit_code != 0 {
+        expect answer == refused("\"sky\": it has changed since it was read")
+      }
+
+      exit_codes.push(answer.exit_code)
+      if change is none { break }
+    }
+
+    // A change only passes before the repair first looks at the file, or once it has ended. But one
+    // that does no damage is also hidden by the repair's two writes and its cut, if it comes just
+    // before or after one.
+    runs = exit_codes.chunks_by(code => code).filter(run => run[0] == 0).map(run => run.size)
+    expected: List<Int> = if does_damage { [1] } else { [2, 2, 2, 1] }
+    expect runs[1..] == expected
+  })
+}
+
+test "two repairs at once leave the file mended, though one may give way" with scenarios {
+  (operation, is_cut) = (each(1..=60), each(false, true))
+  scenarios.run(main, autostart: false, () => {
+    sky = small_catalogue()
+    damage_small_catalogue(is_cut)
+    (first, second) = repair_around(operation, run_repair)
+    if operation == 60 { expect second is none }  // So no operation was left out.
+    expect first.stdout.ends_with("\nintact\n")
+      or first == refused("\"sky\": it has changed since it was read")
+    expect (second else first).exit_code == 0 and contents("sky") == sky
   })
 }

@@ -86,3 +86,10 @@ test "a repair equals one that knows the original" (
   expect done == Repair { copied, report: blocks.locate("sky", "list") }
   expect io.read("sky") == expected and io.read("spare") == spare
 }
+
+test "damage is new unless it's within a range that was left unmended" {
+  unmended = outcome(0, [(4, 12), (16, 20)]).report.damaged
+  expect not has_new_damage(outcome(0, [each((4, 8), (8, 12), (4, 12)), (16, 20)]).report, unmended)
+  expect has_new_damage(outcome(0, [each((0, 8), (8, 16), (4, 20), (20, 24))]).report, unmended)
+  expect has_new_damage(Report { damaged: [], surplus: 1 }, unmended)
+}
