@@ -2,7 +2,14 @@
 
 pub module
 
-part definition, manifest, indexer, comparing, saving, proofs/any_crc, proofs/damage
+part definition
+part manifest
+part indexer
+part comparing
+part saving
+part proofs/any_crc
+part proofs/damage
+part proofs/manifest
 
 import parallel
 import ./division { Divisor }
@@ -164,6 +171,9 @@ pub fn Crc.update(self, earlier: u64, bytes: [u8]) -> u64 {
   claim every piece: List<u8> {
     if earlier == crc_of(@model, piece) { result == crc_of(@model, piece + bytes) }
   }
+
+  // Unlike the claim above, this also covers a stream that's too long for any list.
+  claim result == resumed(@model, earlier, bytes)
 
   claim @is_in_range(result)
   claim never allocates

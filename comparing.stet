@@ -40,10 +40,29 @@ fn push_joined(edit ranges: List<ByteRange>, next: ByteRange) {
 }
 
 // Compares successive pieces of any sizes with a manifest, and doesn't keep them.
-pub type Comparer { pub readonly manifest: Manifest, crc: Crc, size: Size, found: List<u64> }
+pub type Comparer {
+  pub readonly manifest: Manifest,
+  crc: Crc,
+  size: Size,
+  found: List<u64>,
+  // All of the pieces so far, for claims to refer to.
+  pub readonly added: ProofOnly<List<u8>> = proof_only([]),
+}
+  claim @crc.model == @manifest.model
+  claim @size == @added.size and @found.size == @manifest.checksums.size
+  claim are_block_checksums(
+    @found,
+    @crc.model,
+    @manifest.block_size,
+    @manifest.without_surplus(@added),
+  )
+
+spec fn Manifest.without_surplus(self, bytes: [u8]) -> [u8] { bytes[..min(bytes.size, @data_size)] }
 
 // `Crc.new` explains the option.
 pub fn Comparer.new(take manifest: Manifest, always_use_vectors: Bool = false) -> Comparer {
+  claim result.manifest == manifest and result.added.is_empty()
+
   crc = manifest.crc(always_use_vectors)
   found = List.filled(manifest.checksums.size, crc.checksum([]))
   Comparer { manifest, crc, size: 0, found }
@@ -51,13 +70,19 @@ pub fn Comparer.new(take manifest: Manifest, always_use_vectors: Bool = false) -
 
 // Takes in the next piece.
 pub fn Comparer.add(edit self, piece: [u8]) fails ManifestError {
+  claim succeeds == (old @added.size + piece.size <= 1 << 56)
+  claim @added == if succeeds { old @added + piece } else { old @added }
+  claim @manifest == old @manifest
+  claim never allocates
+
   size = Size.of(@size + piece.size) else fail :data_too_large
   if @size < @manifest.data_size {
     recorded = piece.first_items(@manifest.data_size - @size)
-    @crc.update_blocks(edit @found, @manifest.block_size, @size, recorded)
+    @crc.update_blocks(edit @found, @manifest.block_size, @size, recorded, @added)
   }
 
   @size = size
+  @added = proof_only(@added + piece)
 }
 
 // Returns the report on all the pieces so far.

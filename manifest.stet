@@ -42,19 +42,66 @@ pub type Manifest {
   pub readonly data_size: Size,
   pub readonly checksums: List<u64>,
 }
+  claim is_valid(@model) and @checksums.size == @data_size.ceil_div(@block_size)
+  claim every checksum in @checksums { fits(checksum, @model.width) }
 
 pub Manifest is Equal
 
+// Says where block k begins, or else where the data ends.
+pub spec fn block_start(block_size: BlockSize, data_size: Int, k: Int) -> Int {
+  min(k * block_size, data_size)
+}
+
+// Returns what there is of block k.
+pub spec fn block_of(bytes: [u8], block_size: BlockSize, k: Int) -> [u8] {
+  require k >= 0
+
+  bytes[block_start(block_size, bytes.size, k)..block_start(block_size, bytes.size, k + 1)]
+}
+
+// Says whether this is the manifest of these bytes.
+pub spec fn Manifest.describes(self, bytes: [u8]) -> Bool {
+  @data_size == bytes.size and are_block_checksums(@checksums, @model, @block_size, bytes)
+}
+
+spec fn are_block_checksums(
+  checksums: [u64],
+  model: Model,
+  block_size: BlockSize,
+  bytes: [u8],
+) -> Bool {
+  require 1 <= model.width <= 64
+
+  every k in 0..checksums.size {
+    checksums[k] == crc_of(model, block_of(bytes, block_size, k))
+  }
+}
+
 // Makes the manifest of bytes in memory, on all cores.
 pub fn Manifest.of(crc: Crc, block_size: Int, bytes: [u8]) -> Manifest fails ManifestError {
+  claim succeeds == (block_size >= 1)
+  claim if succeeds {
+    result.model == crc.model and result.block_size == block_size and result.describes(bytes)
+  }
+
   if block_size < 1 { fail :block_size_out_of_range }
   checksums = crc.block_checksums(block_size, bytes)
   Manifest { model: crc.model, block_size, data_size: bytes.size, checksums }
 }
 
 fn Crc.block_checksums(self, block_size: BlockSize, bytes: [u8]) -> List<u64> {
+  claim result.size == bytes.size.ceil_div(block_size)
+  claim are_block_checksums(result, @model, block_size, bytes)
+  claim every checksum in result { @is_in_range(checksum) }
+
   var checksums = List<u64>.filled(bytes.size.ceil_div(block_size), 0)
   parallel.each_index(checksums.size, k => {
+    invariant every i in 0..k {
+      checksums[i] == crc_of(@model, block_of(bytes, block_size, i))
+    }
+
+    invariant every checksum in checksums { @is_in_range(checksum) }
+
     // A large block is divided again, since there may be fewer blocks than cores.
     block = block_range(block_size, bytes.size, k)
     checksums[k] = @parallel_checksum(bytes[block.start..block.end])
@@ -74,6 +121,8 @@ pub fn Manifest.from_checksums(
   if block_size < 1 { fail :block_size_out_of_range }
   if checksums.size != data_size.ceil_div(block_size) { fail :wrong_block_count }
   for k, checksum in checksums {
+    invariant every i in 0..k { fits(checksums[i], model.width) }
+
     block = block_range(block_size, data_size, k)
     if not crc.is_possible(checksum, block.end - block.start) { fail :impossible_checksum }
   }
@@ -84,6 +133,8 @@ pub fn Manifest.from_checksums(
 // Says whether any data of this size has this checksum. Not every number in range is one, if the
 // data has fewer bits than the CRC, or the polynomial is even.
 fn Crc.is_possible(self, checksum: u64, size: Size) -> Bool {
+  claim if result { fits(checksum, @model.width) }
+
   if not @is_in_range(checksum) { return false }
   if 8 * size >= @width and @model.polynomial & 1 == 1 { return true }
 
@@ -115,20 +166,39 @@ pub fn Manifest.block(self, k: Size) -> ByteRange {
 }
 
 fn block_range(block_size: BlockSize, data_size: Size, k: Size) -> ByteRange {
+  require k < data_size.ceil_div(block_size)
+
+  claim result.start == block_start(block_size, data_size, k)
+  claim result.end == block_start(block_size, data_size, k + 1)
+  claim result.start < result.end <= data_size
+
   start = k * block_size
   ByteRange { start, end: start + min(block_size, data_size - start) }
 }
 
 // Builds the tables for the manifest's CRC, as `Crc.new` does.
 pub fn Manifest.crc(self, always_use_vectors: Bool = false) -> Crc {
+  claim result.model == @model
+
   Crc.new(@model, always_use_vectors) catch _ { never }
 }
 
 // Returns the checksum of the whole data, from those of its blocks.
 pub fn Manifest.whole_checksum(self) -> u64 {
+  claim every bytes: List<u8> {
+    if @describes(bytes) { result == crc_of(@model, bytes) }
+  }
+
   crc = @crc()
   var whole = crc.checksum([])
   for k, checksum in @checksums {
+    invariant crc.is_in_range(whole)
+    invariant every bytes: List<u8> {
+      if @describes(bytes) {
+        whole == crc_of(@model, bytes[..block_start(@block_size, bytes.size, k)])
+      }
+    }
+
     block = @block(k)
     whole = crc.combine(whole, checksum, block.end - block.start)
   }

@@ -229,12 +229,20 @@ proof fn register_gives_crc(model: Model, bytes: [u8]) {
   conversions_are_undone(model, remainder_of(model, bytes))
 }
 
+// Returns the checksum that comes of scanning more bytes from the register behind an earlier one.
+spec fn resumed(model: Model, earlier: u64, bytes: [u8]) -> u64 {
+  opaque
+
+  require 1 <= model.width <= 64
+
+  register = register_of(model, remainder_behind(model, earlier))
+  output_of(model, remainder_in(model, divisor_of(model).after(register, bytes)))
+}
+
 proof fn updating_goes_on(model: Model, first: [u8], second: [u8]) {
   require is_valid(model)
 
-  spec register = register_of(model, remainder_behind(model, crc_of(model, first)))
-  claim output_of(model, remainder_in(model, divisor_of(model).after(register, second)))
-    == crc_of(model, first + second)
+  claim resumed(model, crc_of(model, first), second) == crc_of(model, first + second)
 
   register_gives_crc(model, first)
   register_gives_crc(model, first + second)
