@@ -9,7 +9,7 @@ part comparing
 part saving
 part proofs/any_crc
 part proofs/damage
-part proofs/manifest
+part proofs/manifest, proofs/comparing
 
 import parallel
 import ./division { Divisor }

@@ -11,9 +11,43 @@ pub data Report {
 
 pub fn Report.is_intact(self) -> Bool { @damaged.is_empty() and @surplus == 0 }
 
+// Says whether the report covers every byte of each damaged block and no others, in ranges that are
+// in order and don't touch, and counts the surplus.
+pub spec fn Report.is_right(self, manifest: Manifest, bytes: [u8]) -> Bool {
+  @surplus == max(bytes.size - manifest.data_size, 0)
+    and are_in_order(@damaged, manifest.data_size)
+    and every k in 0..manifest.checksums.size {
+      every at in manifest.start_of(k)..manifest.start_of(k + 1) {
+        covers(@damaged, at) == manifest.is_damaged(bytes, k)
+      }
+    }
+}
+
+spec fn Manifest.is_damaged(self, bytes: [u8], k: Int) -> Bool {
+  require 0 <= k < @checksums.size
+
+  bytes.size < @start_of(k + 1)
+    or crc_of(@model, bytes[@start_of(k)..@start_of(k + 1)]) != @checksums[k]
+}
+
+spec fn Manifest.start_of(self, k: Int) -> Int { block_start(@block_size, @data_size, k) }
+
+spec fn covers(ranges: [ByteRange], at: Int) -> Bool {
+  any range in ranges { range.start <= at < range.end }
+}
+
+spec fn are_in_order(ranges: [ByteRange], limit: Int) -> Bool {
+  (every range in ranges { range.start < range.end <= limit }) and every j in 0..ranges.size {
+    every i in 0..j { ranges[i].end < ranges[j].start }
+  }
+}
+
 // Compares bytes in memory with the manifest, on all cores. `Crc.new` explains the option.
 pub fn Manifest.compare(self, bytes: [u8], always_use_vectors: Bool = false) -> Report {
+  claim result.is_right(self, bytes)
+
   found = @crc(always_use_vectors).block_checksums(@block_size, bytes.first_items(@data_size))
+  proof checksums_show_damage(self, bytes, found)
   @compare_checksums(found, bytes.size)
 }
 
@@ -21,8 +55,14 @@ pub fn Manifest.compare(self, bytes: [u8], always_use_vectors: Bool = false) -> 
 // and `found` has the checksums of its blocks, leaving out any surplus. A block that has no
 // checksum there counts as missing.
 pub fn Manifest.compare_checksums(self, found: [u64], size: Size) -> Report {
+  claim result.surplus == max(size - @data_size, 0) and are_in_order(result.damaged, @data_size)
+  claim covers_failures(result.damaged, self, found, size, @checksums.size)
+
   var damaged = List<ByteRange>()
   for k, checksum in @checksums {
+    invariant are_in_order(damaged, @start_of(k))
+    invariant covers_failures(damaged, self, found, size, k)
+
     // A block that's cut short may still have the right checksum, as a run of zeros can.
     block = @block(k)
     if block.end > size or found.get(k) != checksum { push_joined(edit damaged, block) }
@@ -32,6 +72,12 @@ pub fn Manifest.compare_checksums(self, found: [u64], size: Size) -> Report {
 }
 
 fn push_joined(edit ranges: List<ByteRange>, next: ByteRange) {
+  proved require are_in_order(ranges, next.start), next.start < next.end
+  claim are_in_order(ranges, next.end)
+  claim every at: Int {
+    covers(ranges, at) == (covers(old ranges, at) or next.start <= at < next.end)
+  }
+
   if ranges.last() is some(last) and last.end == next.start {
     ranges[ranges.size - 1].end = next.end
   } else {
@@ -86,4 +132,18 @@ pub fn Comparer.add(edit self, piece: [u8]) fails ManifestError {
 }
 
 // Returns the report on all the pieces so far.
-pub fn Comparer.report(self) -> Report { @manifest.compare_checksums(@found, @size) }
+pub fn Comparer.report(self) -> Report {
+  claim result.is_right(@manifest, @added)
+
+  proof checksums_show_damage(@manifest, @added, @found)
+  @manifest.compare_checksums(@found, @size)
+}
+
+// However the data is cut into pieces, its report is the one for the whole.
+pub proof fn pieces_give_the_same_report(comparer: Comparer, whole: [u8]) {
+  require comparer.added == whole
+
+  claim comparer.report() == comparer.manifest.compare(whole)
+
+  one_report_is_right(comparer.report(), comparer.manifest.compare(whole), comparer.manifest, whole)
+}

@@ -49,6 +49,13 @@ pub fn Indexer.finish(take self) -> Manifest {
   }
 }
 
+// However the data is cut into pieces, its manifest is the one for the whole.
+pub proof fn pieces_give_the_same_manifest(indexer: Indexer, whole: [u8]) {
+  require indexer.added == whole
+
+  claim indexer.finish() == Manifest.of(indexer.crc, indexer.block_size, whole)
+}
+
 // Extends the checksums of the blocks that a piece falls in, given how many bytes came before it. A
 // block that hasn't been reached yet has to hold the checksum of no bytes.
 fn Crc.update_blocks(
