@@ -9,7 +9,7 @@ part comparing
 part saving
 part proofs/any_crc
 part proofs/damage
-part proofs/manifest, proofs/comparing
+part proofs/manifest, proofs/comparing, proofs/possible, proofs/saving
 
 import parallel
 import ./division { Divisor }

@@ -41,6 +41,7 @@ pub fn Indexer.finish(take self) -> Manifest {
   claim result.model == @crc.model and result.block_size == @block_size and result.describes(@added)
 
   proof block_checksums_fit(@checksums, @crc.model, @block_size, @added)
+  proof block_checksums_are_possible(@checksums, @crc.model, @block_size, @added)
   Manifest {
     model: @crc.model,
     block_size: @block_size,

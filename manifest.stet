@@ -44,6 +44,7 @@ pub type Manifest {
 }
   claim is_valid(@model) and @checksums.size == @data_size.ceil_div(@block_size)
   claim every checksum in @checksums { fits(checksum, @model.width) }
+  claim are_possible(@checksums, @model, @block_size, @data_size)
 
 pub Manifest is Equal
 
@@ -86,6 +87,7 @@ pub fn Manifest.of(crc: Crc, block_size: Int, bytes: [u8]) -> Manifest fails Man
 
   if block_size < 1 { fail :block_size_out_of_range }
   checksums = crc.block_checksums(block_size, bytes)
+  proof block_checksums_are_possible(checksums, crc.model, block_size, bytes)
   Manifest { model: crc.model, block_size, data_size: bytes.size, checksums }
 }
 
@@ -117,11 +119,24 @@ pub fn Manifest.from_checksums(
   data_size: Size,
   take checksums: List<u64>,
 ) -> Manifest fails ManifestError {
+  claim succeeds
+    == (is_valid(model)
+      and block_size >= 1
+      and checksums.size == data_size.ceil_div(block_size)
+      and are_possible(checksums, model, block_size, data_size))
+  claim if succeeds {
+    result.model == model
+      and result.block_size == block_size
+      and result.data_size == data_size
+      and result.checksums == checksums
+  }
+
   crc = Crc.new(model) catch reason { fail :invalid_model(reason) }
   if block_size < 1 { fail :block_size_out_of_range }
   if checksums.size != data_size.ceil_div(block_size) { fail :wrong_block_count }
   for k, checksum in checksums {
     invariant every i in 0..k { fits(checksums[i], model.width) }
+    invariant are_possible(checksums[..k], model, block_size, data_size)
 
     block = block_range(block_size, data_size, k)
     if not crc.is_possible(checksum, block.end - block.start) { fail :impossible_checksum }
@@ -133,6 +148,7 @@ pub fn Manifest.from_checksums(
 // Says whether any data of this size has this checksum. Not every number in range is one, if the
 // data has fewer bits than the CRC, or the polynomial is even.
 fn Crc.is_possible(self, checksum: u64, size: Size) -> Bool {
+  claim result == could_be(@model, checksum, size)
   claim if result { fits(checksum, @model.width) }
 
   if not @is_in_range(checksum) { return false }
@@ -145,7 +161,16 @@ fn Crc.is_possible(self, checksum: u64, size: Size) -> Bool {
   var rest = switch_layout(@register_from(checksum), @model.reflect_input)
   if size < 8 { rest ^= (@model.initial <<% padding) <<% (8 * size) }
   var added = @model.polynomial <<% padding
-  for _ in 0..8 * size {
+  proof layout_switches_back(
+    aligned(@model, remainder_behind(@model, checksum)),
+    @model.reflect_input,
+  )
+  spec whole = reduced(rest, added, 8 * size)
+  prove could_be(@model, checksum, size) == (whole == 0)
+  for done in 0..8 * size {
+    invariant reduced(rest, added, 8 * size - done) == whole
+
+    proof nothing_is_taken(rest, 8 * size - done)
     if added == 0 { break }
 
     // Earlier additions have been shifted further, so only this one can have set its lowest bit.
