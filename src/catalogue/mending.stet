@@ -11,6 +11,23 @@ pub data Repair { copied: Size, report: Report }
 
 // Returns once the changes are on disk.
 pub fn repair(path: Path, manifest_path: Path, spare_path: Path) -> Repair {
+  // It only writes where the comparison found damage, and only cuts the file to its recorded size.
+  claim before io.File.write_at(_, at, bytes) {
+    any blocks.compare(_, _) returned report { is_inside(at, at + bytes.size, report.damaged) }
+  }
+
+  claim before io.File.resize(_, size) {
+    any blocks.read_manifest(_) returned manifest { size == manifest.data_size }
+  }
+
+  claim never uses files except [
+    files.read,
+    io.open_to_write,
+    io.File.write_at,
+    io.File.resize,
+    io.File.sync,
+  ]
+
   if io.is_same_file(path, manifest_path) { fail Refusal.same_file }
   manifest = blocks.read_manifest(manifest_path)
   spare = io.open(spare_path)
@@ -32,6 +49,10 @@ pub fn repair(path: Path, manifest_path: Path, spare_path: Path) -> Repair {
   Repair { copied: total_size(before.damaged) - total_size(unmended), report }
 }
 
+spec fn is_inside(start: Int, end: Int, ranges: [ByteRange]) -> Bool {
+  any range in ranges { range.start <= start and end <= range.end }
+}
+
 // Copies each damaged block that's sound in the spare, and returns the ranges that are left.
 fn copy_blocks(
   edit target: Target,
@@ -39,6 +60,8 @@ fn copy_blocks(
   manifest: Manifest,
   damaged: [ByteRange],
 ) -> List<ByteRange> {
+  claim before io.File.write_at(_, at, bytes) { is_inside(at, at + bytes.size, damaged) }
+
   (crc, spare_size) = (manifest.crc(), spare.size())
   step = max(batch_size / manifest.block_size, 1) * manifest.block_size
   var unmended = List<ByteRange>()
