@@ -2,13 +2,8 @@
 
 pub module
 
-part definition
-part manifest
-part indexer
-part comparing
-part saving
-part proofs/any_crc
-part proofs/damage
+part definition, proofs/any_crc, proofs/damage
+part manifest, indexer, comparing, saving
 part proofs/manifest, proofs/comparing, proofs/possible, proofs/saving
 
 import parallel
@@ -99,8 +94,8 @@ pub type Crc {
   skipper: Skipper,
 }
   // The claims imply this. But only as a `where` does it let a program that imports the package
-  // prove that a checksum is in range, as one that mustn't panic has to.
-  where fits(model.final_mask, width)
+  // prove that a checksum is in range and a manifest is valid, as one that mustn't panic has to.
+  where is_valid(model) and fits(model.final_mask, width)
   claim @width == @model.width and is_valid(@model)
   claim @scanner.divisor == divisor_of(@model)
   claim @wide_scanner.divisor == @scanner.divisor and @skipper.divisor == @scanner.divisor
@@ -172,14 +167,11 @@ pub fn Crc.update(self, earlier: u64, bytes: [u8]) -> u64 {
     if earlier == crc_of(@model, piece) { result == crc_of(@model, piece + bytes) }
   }
 
-  // Unlike the claim above, this also covers a stream that's too long for any list.
-  claim result == resumed(@model, earlier, bytes)
-
   claim @is_in_range(result)
   claim never allocates
   claim terminates
 
-  checksum = @checksum_from(@scan(@register_from(earlier), bytes))
+  checksum = @resume(earlier, bytes)
   prove every piece: List<u8> {
     if earlier == crc_of(@model, piece) { checksum == crc_of(@model, piece + bytes) }
   } by {
@@ -187,6 +179,15 @@ pub fn Crc.update(self, earlier: u64, bytes: [u8]) -> u64 {
   }
 
   checksum
+}
+
+// This is `update` for a checksum that's known to be in range. Its claim also covers a stream
+// that's too long for any list.
+inline fn Crc.resume(self, earlier: u64, bytes: [u8]) -> u64 {
+  proved require @is_in_range(earlier)
+  claim result == resumed(@model, earlier, bytes)
+
+  @checksum_from(@scan(@register_from(earlier), bytes))
 }
 
 // Returns the checksum of two neighbouring pieces together, given the checksum of each and the size
@@ -214,6 +215,13 @@ pub fn Crc.combine(self, first: u64, second: u64, second_size: Size) -> u64 {
   claim @is_in_range(result)
   claim never allocates
   claim terminates
+
+  @join(first, second, second_size)
+}
+
+// This is `combine` for checksums that are known to be in range.
+inline fn Crc.join(self, first: u64, second: u64, second_size: Size) -> u64 {
+  proved require @is_in_range(first), @is_in_range(second)
 
   // The second piece was scanned from the initial remainder, and should have been from the first
   // piece's. A CRC is linear, so it's enough to carry the difference across that piece's length.
@@ -300,6 +308,13 @@ pub fn Crc.is_in_range(self, number: u64) -> Bool {
   claim result == (number < 1 << @model.width)
 
   fits(number, @width)
+}
+
+fn is_valid(model: Model) -> Bool {
+  1 <= model.width <= 64
+    and fits(model.polynomial, model.width)
+    and fits(model.initial, model.width)
+    and fits(model.final_mask, model.width)
 }
 
 fn fits(number: u64, width: Width) -> Bool { number <= all_ones(width) }

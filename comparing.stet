@@ -93,9 +93,8 @@ pub type Comparer {
   found: List<u64>,
   // All of the pieces so far, for claims to refer to.
   pub readonly added: ProofOnly<List<u8>> = proof_only([]),
-}
-  claim @crc.model == @manifest.model
-  claim @size == @added.size and @found.size == @manifest.checksums.size
+} where found.size == manifest.checksums.size
+  claim @crc.model == @manifest.model and @size == @added.size
   claim are_block_checksums(
     @found,
     @crc.model,

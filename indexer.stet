@@ -9,8 +9,8 @@ pub type Indexer {
   checksums: List<u64>,
   // All of the pieces so far, for claims to refer to.
   pub readonly added: ProofOnly<List<u8>> = proof_only([]),
-}
-  claim @size == @added.size and @checksums.size == @size.ceil_div(@block_size)
+} where checksums.size == size.ceil_div(block_size)
+  claim @size == @added.size
   claim are_block_checksums(@checksums, @crc.model, @block_size, @added)
 
 pub fn Indexer.new(take crc: Crc, block_size: Int) -> Indexer fails ManifestError {
@@ -67,8 +67,9 @@ fn Crc.update_blocks(
   piece: [u8],
   earlier: ProofOnly<List<u8>>,
 ) {
-  proved require earlier.size == earlier_size,
-    earlier_size + piece.size <= checksums.size * block_size
+  require earlier_size + piece.size <= checksums.size * block_size
+
+  proved require earlier.size == earlier_size
   proved require are_block_checksums(checksums, @model, block_size, earlier)
   claim are_block_checksums(checksums, @model, block_size, earlier + piece)
   claim never allocates
@@ -85,7 +86,7 @@ fn Crc.update_blocks(
     spec so_far = earlier + piece[..done]
     spec before = checksums
     proof block_checksums_fit(checksums, @model, block_size, so_far)
-    checksums[at / block_size] = @update(checksums[at / block_size], more)
+    checksums[at / block_size] = @resume(checksums[at / block_size], more)
     proof updating_goes_on(@model, block_of(so_far, block_size, at / block_size), more)
     proof one_checksum_changes(@model, block_size, so_far, more, before, checksums)
     prove so_far + more == earlier + piece[..done + size]

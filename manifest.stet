@@ -42,7 +42,8 @@ pub type Manifest {
   pub readonly data_size: Size,
   pub readonly checksums: List<u64>,
 }
-  claim is_valid(@model) and @checksums.size == @data_size.ceil_div(@block_size)
+  // As claims, these wouldn't show a program that imports the package that its calls can't panic.
+  where is_valid(model) and checksums.size == data_size.ceil_div(block_size)
   claim every checksum in @checksums { fits(checksum, @model.width) }
   claim are_possible(@checksums, @model, @block_size, @data_size)
 
@@ -225,7 +226,7 @@ pub fn Manifest.whole_checksum(self) -> u64 {
     }
 
     block = @block(k)
-    whole = crc.combine(whole, checksum, block.end - block.start)
+    whole = crc.join(whole, checksum, block.end - block.start)
   }
 
   whole

@@ -6,13 +6,6 @@ import ../division {
   zeros_are_linear, shifted, switched, times_x,
 }
 
-spec fn is_valid(model: Model) -> Bool {
-  1 <= model.width <= 64
-    and fits(model.polynomial, model.width)
-    and fits(model.initial, model.width)
-    and fits(model.final_mask, model.width)
-}
-
 spec fn aligned(model: Model, number: u64) -> u64 {
   require 1 <= model.width <= 64
 

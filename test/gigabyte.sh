@@ -1,5 +1,5 @@
 #!/bin/sh
-# Makes a catalogue of just over a gigabyte, verifies it, and then damages it.
+# Makes a catalogue of just over a gigabyte, verifies and indexes it, and then damages and mends it.
 set -e
 
 folder=$(mktemp -d)
@@ -46,6 +46,15 @@ for build in catalogue opted_in caller/out/main; do
   grep -q scan_blocks "$folder/$build" || { echo "$build has no vector code"; exit 1; }
 done
 
+list="$folder/list"
+spare="$folder/spare"
+catalogue() { timeout 10 "$folder/catalogue" "$@"; }
+test "$(catalogue index "$sky" "$list")" = "indexed 16385 blocks"
+for build in catalogue development plain caller/out/main; do
+  test "$(timeout 10 "$folder/$build" locate "$sky" "$list")" = intact
+done
+cp "$sky" "$spare"
+
 # This is the top byte of a star's distance, which is always 0.
 printf '\001' | dd of="$sky" bs=1 seek=$((8 + 16 * 50000000 + 11)) conv=notrunc 2>/dev/null
 status=0
@@ -55,3 +64,20 @@ case "$verdict" in
   "DAMAGED: its checksum is "*", but should be ${made##* }") ;;
   *) echo "unexpected verdict: $verdict"; exit 1 ;;
 esac
+
+dd if=/dev/zero of="$sky" bs=4096 seek=100000 count=1 conv=notrunc 2>/dev/null
+status=0
+report=$(catalogue locate "$sky" "$list") || status=$?
+test "$status" = 1
+test "$report" = "$(printf 'damaged 409600000..409665536\ndamaged 799997952..800063488')"
+
+# A repair waits for the disk, so it gets no time limit.
+mends() {
+  answer=$("$folder/catalogue" repair "$sky" "$list" "$spare")
+  test "$answer" = "$(printf 'copied %s bytes\nintact' "$1")"
+  cmp "$sky" "$spare"
+}
+
+mends 131072
+: > "$sky"
+mends 1073742432
