@@ -47,7 +47,6 @@ pub fn Manifest.compare(self, bytes: [u8], always_use_vectors: Bool = false) -> 
   claim result.is_right(self, bytes)
 
   found = @crc(always_use_vectors).block_checksums(@block_size, bytes.first_items(@data_size))
-  proof checksums_show_damage(self, bytes, found)
   @compare_checksums(found, bytes.size)
 }
 
@@ -134,7 +133,6 @@ pub fn Comparer.add(edit self, piece: [u8]) fails ManifestError {
 pub fn Comparer.report(self) -> Report {
   claim result.is_right(@manifest, @added)
 
-  proof checksums_show_damage(@manifest, @added, @found)
   @manifest.compare_checksums(@found, @size)
 }
 

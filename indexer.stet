@@ -40,7 +40,6 @@ pub fn Indexer.add(edit self, piece: [u8]) fails ManifestError {
 pub fn Indexer.finish(take self) -> Manifest {
   claim result.model == @crc.model and result.block_size == @block_size and result.describes(@added)
 
-  proof block_checksums_fit(@checksums, @crc.model, @block_size, @added)
   proof block_checksums_are_possible(@checksums, @crc.model, @block_size, @added)
   Manifest {
     model: @crc.model,
@@ -77,7 +76,7 @@ fn Crc.update_blocks(
 
   var done: Size = 0
   while done < piece.size {
-    invariant done <= piece.size
+    // Each checksum is that of its block's bytes so far.
     invariant are_block_checksums(checksums, @model, block_size, earlier + piece[..done])
 
     at = earlier_size + done
@@ -89,7 +88,6 @@ fn Crc.update_blocks(
     checksums[at / block_size] = @resume(checksums[at / block_size], more)
     proof updating_goes_on(@model, block_of(so_far, block_size, at / block_size), more)
     proof one_checksum_changes(@model, block_size, so_far, more, before, checksums)
-    prove so_far + more == earlier + piece[..done + size]
     done += size
   }
 }

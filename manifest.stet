@@ -99,12 +99,6 @@ fn Crc.block_checksums(self, block_size: BlockSize, bytes: [u8]) -> List<u64> {
 
   var checksums = List<u64>.filled(bytes.size.ceil_div(block_size), 0)
   parallel.each_index(checksums.size, k => {
-    invariant every i in 0..k {
-      checksums[i] == crc_of(@model, block_of(bytes, block_size, i))
-    }
-
-    invariant every checksum in checksums { @is_in_range(checksum) }
-
     // A large block is divided again, since there may be fewer blocks than cores.
     block = block_range(block_size, bytes.size, k)
     checksums[k] = @parallel_checksum(bytes[block.start..block.end])
@@ -136,9 +130,6 @@ pub fn Manifest.from_checksums(
   if block_size < 1 { fail :block_size_out_of_range }
   if checksums.size != data_size.ceil_div(block_size) { fail :wrong_block_count }
   for k, checksum in checksums {
-    invariant every i in 0..k { fits(checksums[i], model.width) }
-    invariant are_possible(checksums[..k], model, block_size, data_size)
-
     block = block_range(block_size, data_size, k)
     if not crc.is_possible(checksum, block.end - block.start) { fail :impossible_checksum }
   }
@@ -218,7 +209,6 @@ pub fn Manifest.whole_checksum(self) -> u64 {
   crc = @crc()
   var whole = crc.checksum([])
   for k, checksum in @checksums {
-    invariant crc.is_in_range(whole)
     invariant every bytes: List<u8> {
       if @describes(bytes) {
         whole == crc_of(@model, bytes[..block_start(@block_size, bytes.size, k)])

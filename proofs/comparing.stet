@@ -24,21 +24,6 @@ spec fn covers_failures(
   }
 }
 
-proof fn checksums_show_damage(manifest: Manifest, bytes: [u8], found: [u64]) {
-  require found.size == min(bytes.size, manifest.data_size).ceil_div(manifest.block_size)
-    or found.size == manifest.checksums.size
-  require are_block_checksums(
-    found,
-    manifest.model,
-    manifest.block_size,
-    manifest.without_surplus(bytes),
-  )
-
-  claim every k in 0..manifest.checksums.size {
-    fails_check(manifest, found, bytes.size, k) == manifest.is_damaged(bytes, k)
-  }
-}
-
 proof fn one_report_is_right(a: Report, b: Report, manifest: Manifest, bytes: [u8]) {
   require a.is_right(manifest, bytes), b.is_right(manifest, bytes)
 
@@ -47,7 +32,6 @@ proof fn one_report_is_right(a: Report, b: Report, manifest: Manifest, bytes: [u
   prove every at in 0..manifest.data_size { covers(a.damaged, at) == covers(b.damaged, at) } by {
     k = at / manifest.block_size
     prove k < manifest.checksums.size and manifest.start_of(k) <= at < manifest.start_of(k + 1)
-    prove covers(a.damaged, at) == manifest.is_damaged(bytes, k)
   }
 
   same_bytes_give_same_ranges(a.damaged, b.damaged, manifest.data_size)
@@ -62,13 +46,9 @@ proof fn same_bytes_give_same_ranges(a: [ByteRange], b: [ByteRange], limit: Int)
   last_range_is_covered(a, b, limit)
   last_range_is_covered(b, a, limit)
   if a.last() is some(last) {
-    prove b.last() is some(other) and other.end == last.end
     last_range_starts_no_earlier(a, b, limit)
     last_range_starts_no_earlier(b, a, limit)
-    prove b.last() == last
     (a_rest, b_rest) = (a[..a.size - 1], b[..b.size - 1])
-    prove every at in 0..last.start { covers(a_rest, at) == covers(a, at) }
-    prove every at in 0..last.start { covers(b_rest, at) == covers(b, at) }
     same_bytes_give_same_ranges(a_rest, b_rest, last.start)
   }
 }
@@ -91,6 +71,6 @@ proof fn last_range_starts_no_earlier(a: [ByteRange], b: [ByteRange], limit: Int
 
   claim a[a.size - 1].start >= b[b.size - 1].start
 
+  // Ranges don't touch, so the byte before b's last one is in neither list.
   prove not covers(b, b[b.size - 1].start - 1)
-  prove not covers(a, b[b.size - 1].start - 1)
 }

@@ -22,17 +22,6 @@ proof fn block_checksums_fit(checksums: [u64], model: Model, block_size: BlockSi
   }
 }
 
-// Bytes that don't pass the end of a block extend that one, and no other.
-proof fn one_block_grows(bytes: [u8], more: [u8], block_size: BlockSize) {
-  require bytes.size % block_size + more.size <= block_size
-
-  spec last = bytes.size / block_size
-  claim block_of(bytes + more, block_size, last) == block_of(bytes, block_size, last) + more
-  claim every k: Size {
-    k == last or block_of(bytes + more, block_size, k) == block_of(bytes, block_size, k)
-  }
-}
-
 proof fn one_checksum_changes(
   model: Model,
   block_size: BlockSize,
@@ -50,6 +39,4 @@ proof fn one_checksum_changes(
   )
 
   claim are_block_checksums(after, model, block_size, bytes + more)
-
-  one_block_grows(bytes, more, block_size)
 }

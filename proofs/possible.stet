@@ -85,11 +85,6 @@ proof fn initial_moves_too(remainder: u64, initial: u64, added: u64, count: Int)
   spec doubled = (remainder ^ moved_up(initial, count)) <<% 1
   claim (remainder <<% 1) ^ moved_up(initial, count + 1) == doubled
   claim ((remainder <<% 1) ^ added) ^ moved_up(initial, count + 1) == doubled ^ added
-
-  moved = moved_up(initial, count)
-  prove moved_up(initial, count + 1) == moved <<% 1
-  prove (remainder <<% 1) ^ (moved <<% 1) == (remainder ^ moved) <<% 1 by bits
-  prove ((remainder <<% 1) ^ added) ^ (moved <<% 1) == ((remainder ^ moved) <<% 1) ^ added by bits
 }
 
 proof fn bit_stays_reachable(model: Model, remainder: u64, count: Int, incoming: Bool) {

@@ -7,10 +7,6 @@ proof fn one_way_to_save(manifest: Manifest, a: [u8], b: [u8]) {
   claim a == b
 
   count = 9 + manifest.checksums.size
-  prove every k in 0..9 { a.load_le64(8 * k) == b.load_le64(8 * k) }
-  prove every k in 9..count { a.load_le64(8 * k) == b.load_le64(8 * k) } by {
-    prove a.load_le64(72 + 8 * (k - 9)) == manifest.checksums[k - 9]
-  }
 
   same_numbers_have_same_bytes(a, b, count)
   same_numbers_have_same_bytes(a, b, count + 1)
@@ -25,6 +21,8 @@ proof fn same_numbers_have_same_bytes(a: [u8], b: [u8], count: Int) {
   if count > 0 {
     at = 8 * (count - 1)
     same_numbers_have_same_bytes(a, b, count - 1)
+
+    // Eight bytes are decided by the number that they spell.
     loads_64(a, at)
     loads_64(b, at)
     little_endian_same(a[at..at + 8], b[at..at + 8])
