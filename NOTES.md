@@ -6,6 +6,9 @@
 - "If it's interrupted" is taken to mean a kill or a power cut. If the disk itself fails a sync,
   `repair` exits with 2, but the system may keep the unsaved bytes in its cache, where a second
   `repair` finds them sound. That's taken to fall under "checking the cached copy is enough".
+- "Never harms a block that was sound" is taken to mean that `repair` never writes to one. If the
+  block size isn't a multiple of the disk's sector, a disk that garbles a whole sector in a power cut
+  could still harm a neighbouring block.
 
 ## Rules that must always hold
 1. I get the same check as the slow, bit-at-a-time calculation, for any width from 1 to 64, any
@@ -50,5 +53,7 @@
 - `locate` and `repair` work on any regular file, and not just a catalogue.
 - `repair` doesn't create a missing file. It needs a file that it may write and a spare that it can
   open, even if nothing is damaged. It exits with 2 if the spare changes while it's read.
+- `repair` can miss another program's change that comes during one of its own writes, if that adds no
+  damage or surplus. Its answer is still true, since it reads the whole file again at the end.
 - When `repair` exits with 2 it prints no count, though it may have copied some blocks.
 - The demo may exit with 101 if it can't write its output.

@@ -2,7 +2,7 @@
 A cyclic redundancy check (CRC) of any width from 1 to 64 bits, with any polynomial, bit order,
 starting value and final mask. It builds its lookup tables once and takes eight bytes per step, in
 up to 64 lanes at once. Checksums of neighbouring pieces can be combined, so threads can each take a
-share.
+share. A manifest keeps a checksum for each block, so it can say where the damage is.
 
 A CRC only guards against accidents, since anyone can forge one. A check of `w` bits misses about
 one in 2^`w` of random changes, and a poor polynomial misses more.
@@ -48,15 +48,84 @@ fn main() {
 Write the polynomial without its top term, and never reflect it or the initial value, as in the
 usual lists of CRCs.
 
+## Manifests
+A manifest has a CRC's `model`, a `block_size` in bytes, the `data_size` and each block's checksum,
+in `checksums`. The last block may be short, and empty data has none.
+
+```stet
+import stars/any_crc { Comparer, Crc, Manifest }
+
+fn main() {
+  saved = Manifest.of(Crc.new(any_crc.crc_32), 4, "123456789").save()
+  manifest = Manifest.load(saved)
+  Console.print(manifest.whole_checksum().hex(8))  // cbf43926
+
+  report = manifest.compare("1234X6789AB")
+  for range in report.damaged { Console.print("{range.start}..{range.end}") }  // 4..8
+  Console.print("{report.surplus}")  // 2
+
+  // Data can also arrive in pieces of any sizes, which aren't kept.
+  var comparer = Comparer.new(manifest)
+  for piece in ["1", "234567", "89"] { comparer.add(piece) }
+  Console.print("{comparer.report().is_intact()}")  // true
+}
+```
+
+| Call | What it does |
+|-|-|
+| `Manifest.of(crc, block_size, bytes)` | Makes a manifest on all cores. It refuses a block size under 1. |
+| `Indexer.new(crc, block_size)`, `add(piece)`, `finish()` | Makes the same manifest from successive pieces. |
+| `whole_checksum()` | Returns the checksum of all the data, without the data. |
+| `compare(bytes)` | Returns a `Report`, using all cores. |
+| `Comparer.new(manifest)`, `add(piece)`, `report()` | Gives the same report from successive pieces. |
+| `save()`, `Manifest.load(bytes)` | Turn a manifest into bytes, and back. Loading refuses any that saving couldn't have given. |
+| `Manifest.from_checksums(model, block_size, data_size, checksums)`, `compare_checksums(found, size)` | Make a manifest or a report, if you divide the scanning yourself, as the demo does for a file. |
+| `block(k)`, `crc()` | Return block k's range, and the manifest's `Crc`. `block` panics if there's no such block. |
+
+Each refusal is a `ManifestError`, which says why. A report has the `damaged` ranges of bytes, in
+order and with touching ones joined. A range includes its `start`, but not its `end`. A block is
+damaged if its checksum differs or any of it is missing. `surplus` counts the bytes past the recorded
+size, which damage no block, and `is_intact()` means no range and no surplus.
+
+A manifest doesn't remember `always_use_vectors` (see Speed), so `compare`, `Comparer.new` and `crc`
+take that option too.
+
+A saved manifest is the bytes `CRCLIST1`, and then these as eight-byte little-endian numbers: width,
+polynomial, starting value, input reflected, output reflected (each 0 or 1), final mask, block size,
+data size, each block's checksum, and the CRC-64/XZ of everything before it.
+
 ## The demo
 src/catalogue saves a gigabyte of made-up stars, and verifies the file with a share on each core.
 
     stet build src/catalogue/main.stet -o tmp/catalogue
     tmp/catalogue make tmp/sky      # --stars N and --seed N make other catalogues
     tmp/catalogue verify tmp/sky    # intact: 67,108,864 stars, checksum ef17759467dd9b3d
+    cp tmp/sky tmp/spare
+    tmp/catalogue index tmp/sky tmp/list              # indexed 16385 blocks
+    dd if=/dev/zero of=tmp/sky bs=4096 seek=99 count=1 conv=notrunc
+    tmp/catalogue locate tmp/sky tmp/list             # damaged 393216..458752
+    tmp/catalogue repair tmp/sky tmp/list tmp/spare   # copied 65536 bytes, and then intact
 
 `verify` exits with 0 if the file is intact, 1 if it's damaged, and 2 if it can't be read. With the
 file cached, it takes 0.07 s and 3.5 MB of memory, or 0.27 s on one core.
+
+- `index FILE MANIFEST [--block-size N]` saves a CRC-64/XZ manifest of the whole file, all at once or
+  not at all. Blocks have 65536 bytes by default. For a damaged catalogue, it answers as `verify` does
+  and saves nothing. It won't save over the catalogue.
+- `locate FILE MANIFEST` takes a manifest of any CRC. It prints `intact` and exits with 0, or prints
+  `damaged START..END` for each range, then `surplus N` if there's any, and exits with 1.
+- `repair FILE MANIFEST SPARE` mends the file in place. It reads only the damaged blocks from the
+  spare, copies those that are whole and match the manifest, and cuts off any surplus. A gap before a
+  copied block holds zeros. Once that's on disk, it prints `copied N bytes` and answers as `locate`
+  would. If it's interrupted, run it again.
+
+They exit with 2 for a refused manifest or block size, or a file that can't be read or written or that
+something else changes meanwhile. For a cached gigabyte with default blocks, `index` takes 0.2 s,
+`locate` 0.1 s and `repair` from 0.25 s for one block to 1.5 s for all, each in 5 MB. With other block
+sizes, allow 24 bytes for each block, and room for one whole block in `repair`.
+
+Every command checks what the system returns when the file is read. If it has the file cached, that's
+the cached copy and not the disk's, which is taken to be enough.
 
 ## Speed
 These are milliseconds for a gigabyte in memory, from bench/load.stet on four cores of a Xeon with
@@ -104,14 +173,28 @@ These hold for every model that `Crc.new` accepts, and for data of any length.
   bytes that together are no wider than the CRC, such as any four for CRC-32. That says nothing of
   widths under 8, or of bytes that are added or lost.
 - `checksum`, `update`, `combine` and `parallel_checksum` always finish. The package never panics,
-  apart from testing on each call that a checksum passed to `update` or `combine` is in range.
+  apart from testing on each call that a checksum passed to `update` or `combine` is in range, and
+  that a manifest has the `block` that's asked for.
 - `checksum`, `update` and `combine` never allocate, and nor does scanning a share in
   `parallel_checksum`. The loop that hands the shares to threads may, and no claim limits how much.
   The compiler checks this for this project's native code, and not again in your program or for
   JavaScript.
+- `Manifest.of` and an `Indexer` accept exactly the block sizes from 1 up. They give the same manifest
+  however the data is cut, and it has the bit-at-a-time checksum of each block. Its `whole_checksum`
+  is that of the data.
+- `compare` and a `Comparer` give the same report however the data is cut. It covers each block that's
+  missing a byte or has another checksum, and no other, in ranges that are in order and don't touch.
+  Its surplus is right too.
+- A manifest is saved in the format above, and loads back the same. Any bytes that load are exactly
+  what the loaded manifest saves as. Loading always finishes.
+- `Comparer.add` never allocates, and nor does the scan inside `Indexer.add`.
 
-The proofs are about the package's source. They trust the compiler for the vector instructions and
-the runtime for the threads, and they don't cover the demo.
+The proofs are about the source. They trust the compiler for the vector instructions and the runtime
+for the threads.
+
+Of the demo, only this is proved: `repair` writes only inside ranges that its comparison reported as
+damaged, and only resizes to the recorded size. That the comparison reads the file correctly, and that
+the right bytes go to the right file, are only tested.
 
 ## What's only tested
 - That definition.stet is what other people mean by a CRC. The package gives 31 published checksums,
@@ -123,14 +206,23 @@ the runtime for the threads, and they don't cover the demo.
   published models, such as CRC-64/ECMA-182. That's on the machine that runs the tests, so on a recent
   x86 nothing tries the code for arm64, Wasm or processors without AVX2.
 - Real threads, on a gigabyte, against two of the standard library's CRCs, and that
-  `parallel_checksum` gives them some of the work.
+  `parallel_checksum`, `Manifest.of` and `compare` give them some of the work.
 - That combining is quick for sizes up to 2^56.
 - That a gigabyte is verified within ten seconds, even on one core, by the demo's `stet build`, and by
   the development build, plain build and release of a program that imports the package. That release
   has to keep the vector code. Nothing times JavaScript.
 - That `update` and `combine` do panic on a checksum that's out of range.
 - That a program with `must not panic` can be released when it passes the results of these calls back
-  to `update` and `combine`.
+  to `update` and `combine`, and when it makes, saves, loads and compares with a manifest.
+- That loading refuses every checksum that no block of its size could have, gives the right reason
+  for each refusal, and takes no memory for a size that the header merely states.
 - The demo finds flipped bits and files that were cut short, extended or zeroed. It gives no wrong
   verdict on a failing disk, and none at all on a file that grows while it's read. A crash while it
   saves leaves the old catalogue or the new one.
+- `index` and `locate` take under ten seconds for a gigabyte, and give no verdict on a file that grows
+  meanwhile. A crash in `index` leaves the old manifest or the new one. Their memory and their use of
+  all cores were only measured by hand.
+- `repair` agrees with a plain version that knows the original. With a bad spare, and a kill, a power
+  cut or a disk fault at its file operations, it harms no sound block and the next run finishes. Once
+  it has said `intact`, a power cut undoes nothing, unless an earlier run's sync failed (see NOTES.md).
+  It's also tested against another writer, and against a second `repair`.
