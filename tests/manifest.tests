@@ -48,6 +48,7 @@ test "blocks that are long enough for lanes or shares have the bit-at-a-time che
 }
 
 test "a block's checksum is accepted exactly if some data of its size has it" {
+  set_time_limit(120s)  // Most of its cases try 65,536 blocks.
   var rng = random.new(2)
   (width, size) = each((1, 1), (5, 1), (8, 1), (9, 1), (10, 2), (10, 7), (10, 8), (10, 9))
   (reflect_input, reflect_output) = each((false, false), (true, true), (true, false))
