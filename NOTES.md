@@ -1,14 +1,16 @@
 # Notes
 
 ## Open questions about the spec
-- "Any bytes that saving couldn't have given" is taken to include a block checksum that fits the
-  width, but that no block of that size has. One byte has only 256 of CRC-32's checksums, say.
-- "If it's interrupted" is taken to mean a kill or a power cut. If the disk itself fails a sync,
-  `repair` exits with 2, but the system may keep the unsaved bytes in its cache, where a second
-  `repair` finds them sound. That's taken to fall under "checking the cached copy is enough".
-- "Never harms a block that was sound" is taken to mean that `repair` never writes to one. If the
-  block size isn't a multiple of the disk's sector, a disk that garbles a whole sector in a power cut
-  could still harm a neighbouring block.
+- What should `set-star` do with a damaged catalogue? It exits with 2 and changes nothing if the file
+  isn't laid out as a catalogue, hasn't the manifest's size, or fails the manifest's check in a block
+  that holds any of the star or the checksum. Going on would hide that damage, or leave it beyond
+  `repair`. So a star that was changed by hand has to be repaired first. Damage in other blocks isn't
+  looked for, and can still be found and repaired afterwards.
+- A weak CRC can miss half of a correction, and then `repair` couldn't undo it. There rule 12 is put
+  above "keeps its CRC and its block size", but only while `set-star` writes. For that time it saves a
+  CRC-64/XZ manifest of the old catalogue, with its checksum as one block and all the rest as another.
+  An interruption leaves that one, so the manifest has to be made again after the `repair`. Would a
+  refusal be better? That would go against "any 16 bytes will do".
 
 ## Rules that must always hold
 1. I get the same check as the slow, bit-at-a-time calculation, for any width from 1 to 64, any
@@ -26,6 +28,9 @@
 9. Loading refuses any bytes that saving couldn't have given. It never crashes, or takes memory out
    of proportion to them.
 10. A repair never harms a block that was sound, even with a bad spare or a crash midway.
+11. Setting a star changes no byte of the catalogue but those of that star and of its checksum.
+12. If setting a star is interrupted, `repair` with a copy of the catalogue from before leaves it
+    intact, with either the old star or the new one.
 
 ## Other rules
 - "No allocation while scanning" covers checking bytes and combining checks. A manifest's list of
@@ -42,13 +47,15 @@
 - `combine` can't tell whether the size that it's given is really the second piece's.
 - A block size may be any Int from 1 up, even one larger than the data. Data may have up to 2^56
   bytes, which is Stet's largest size. A longer stream is refused, as is a manifest that records one.
+- "Any bytes that saving couldn't have given" includes a block checksum that fits the width, but that
+  no block of that size has. One byte has only 256 of CRC-32's checksums, say.
 - The demo's `make` replaces an existing file, all at once or not at all. If it's killed, even by
   Ctrl-C, it leaves a hidden partial file, which the next `make` of that name removes.
 - The demo's `verify` calls a file that isn't a catalogue damaged, and gives no verdict (exit code 2)
   on one whose size or modification time changes while it's read. It can miss a change during the
   read that alters neither, as one through a memory map may.
-- `index` refuses a manifest path that leads to the catalogue by any name or link. Likewise `repair`
-  refuses to mend the manifest's own file.
+- `index` refuses a manifest path that leads to the catalogue by any name or link. Likewise `repair` and
+  `set-star` refuse to write to the manifest's own file.
 - `index` and `repair` print "blocks" and "bytes" even after a 1.
 - `locate` and `repair` work on any regular file, and not just a catalogue.
 - `repair` doesn't create a missing file. It needs a file that it may write and a spare that it can
@@ -56,4 +63,13 @@
 - `repair` can miss another program's change that comes during one of its own writes, if that adds no
   damage or surplus. Its answer is still true, since it reads the whole file again at the end.
 - When `repair` exits with 2 it prints no count, though it may have copied some blocks.
+- "Interrupted" means a kill or a power cut. If the disk itself fails a sync, `repair` or `set-star`
+  exits with 2, but the system may keep the unsaved bytes in its cache, where a later `repair` finds
+  them sound. That falls under "checking the cached copy is enough".
+- "Never harms a block that was sound" means that `repair` never writes to one. If the block size
+  isn't a multiple of the disk's sector, a disk that garbles a whole sector in a power cut could still
+  harm a neighbouring block.
+- `set-star` reads each block that it writes to in full, however large the manifest's blocks are.
+- Two `set-star`s on one catalogue take turns. The other commands don't wait for one, so a `make`,
+  `index` or `repair` at the same time can leave the catalogue and its manifest out of step.
 - The demo may exit with 101 if it can't write its output.
