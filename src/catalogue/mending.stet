@@ -3,6 +3,7 @@
 import any_crc { ByteRange, Crc, Manifest, Report }
 import io
 import ./blocks { Refusal }
+import ./writing { Target }
 
 // Small blocks are read and written about this many bytes at a time.
 const batch_size = 256 << 10
@@ -119,30 +120,3 @@ fn is_covered(inner: ByteRange, ranges: [ByteRange]) -> Bool {
 }
 
 fn total_size(ranges: [ByteRange]) -> Int { ranges.sum(range => range.end - range.start) }
-
-// The file that's being mended. It keeps track of its own changes, so as to notice anyone else's.
-type Target { file: io.File, last_seen: io.Stat }
-
-fn Target.open(path: Path) -> Target {
-  file = io.open_to_write(path, create: false)
-  Target { last_seen: file.stat(), file }
-}
-
-fn Target.fail_if_changed(self) {
-  now = @file.stat()
-  if now.size != @last_seen.size or now.modified != @last_seen.modified {
-    fail @file.error(:changed)
-  }
-}
-
-fn Target.write_at(edit self, at: Size, bytes: [u8]) {
-  @fail_if_changed()
-  @file.write_at(at, bytes)
-  @last_seen = @file.stat()
-}
-
-fn Target.cut_to(edit self, size: Size) {
-  @fail_if_changed()
-  @file.resize(size)
-  @last_seen = @file.stat()
-}

@@ -1,0 +1,28 @@
+import io
+
+// A file that's written in place. It keeps track of its own changes, so as to notice anyone else's.
+pub type Target { pub readonly file: io.File, last_seen: io.Stat }
+
+pub fn Target.open(path: Path) -> Target {
+  file = io.open_to_write(path, create: false)
+  Target { last_seen: file.stat(), file }
+}
+
+pub fn Target.fail_if_changed(self) {
+  now = @file.stat()
+  if now.size != @last_seen.size or now.modified != @last_seen.modified {
+    fail @file.error(:changed)
+  }
+}
+
+pub fn Target.write_at(edit self, at: Size, bytes: [u8]) {
+  @fail_if_changed()
+  @file.write_at(at, bytes)
+  @last_seen = @file.stat()
+}
+
+pub fn Target.cut_to(edit self, size: Size) {
+  @fail_if_changed()
+  @file.resize(size)
+  @last_seen = @file.stat()
+}
