@@ -2,6 +2,7 @@ import any_crc { BlockSize, Report }
 import cli
 import io
 import ./blocks
+import ./correcting
 import ./mending
 import ./stars
 
@@ -12,6 +13,7 @@ type Command =
   | index(file: cli.File, manifest: cli.File, Index)  // save each block's checksum
   | locate(file: cli.File, manifest: cli.File)  // list the damaged ranges of bytes
   | repair(file: cli.File, manifest: cli.File, spare: cli.File)  // copy those from a spare
+  | set_star(file: cli.File, manifest: cli.File, number: Size, hex: stars.Star)  // correct a star
 
 data Make {
   stars: Size = 67_108_864,  // how many, at 16 bytes each
@@ -54,6 +56,11 @@ fn run(command: Command) -> u8 {
       repair = mending.repair(file.path(), manifest.path(), spare.path())
       Console.print("copied {repair.copied} bytes")
       print_report(repair.report)
+    }
+    :set_star(file, manifest, number, star) => {
+      checksum = correcting.set_star(file.path(), manifest.path(), number, star)
+      Console.print("set star {number}, checksum {checksum.hex(16)}")
+      0
     }
   }
 }

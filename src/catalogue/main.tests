@@ -1,4 +1,5 @@
 import any_crc { Crc, Manifest }
+import codec
 import crc
 import server/scenarios {
   CommandResult, check_all_or_nothing, main_host, power_loss, read_file_bytes, run_command, wait,
@@ -363,5 +364,133 @@ test "two repairs at once leave the file mended, though one may give way" with s
     expect first.stdout.ends_with("\nintact\n")
       or first == refused("\"sky\": it has changed since it was read")
     expect (second else first).exit_code == 0 and contents("sky") == sky
+  })
+}
+
+const new_star = "00112233445566778899aabbccddeeff"
+
+fn set_star(number: Int, hex: Str = new_star) -> CommandResult {
+  run_command("set-star sky list {number} {hex}")
+}
+
+fn was_set(number: Int, checksum: Str) -> CommandResult {
+  CommandResult { stdout: "set star {number}, checksum {checksum}\n" }
+}
+
+// Returns a catalogue with one star replaced, by going through all of it.
+fn corrected(sky: [u8], number: Int, hex: Str = new_star) -> List<u8> {
+  star = codec.from_hex(hex) else panic("that isn't hex")
+  checked = concat([sky[..8 + 16 * number], star, sky[24 + 16 * number..sky.size - 8]])
+  concat([checked, crc.crc64(0, checked).le_bytes()])
+}
+
+test "set-star updates the star, the checksum and the manifest, and can be undone" with scenarios {
+  scenarios.run(main, autostart: false, () => {
+    (sky, list) = (large_catalogue(), contents("list"))
+    expect set_star(0) == was_set(0, "9fb4aae43c0f0b41")
+    expect contents("sky") == corrected(sky, 0) and codec.hex(contents("sky")[8..24]) == new_star
+    expect run_command("verify sky").stdout == "intact: 100,003 stars, checksum 9fb4aae43c0f0b41\n"
+    expect run_command("locate sky list").stdout == "intact\n"
+    expect run_command("index sky fresh").exit_code == 0 and contents("list") == contents("fresh")
+
+    expect set_star(0, new_star.upper_ascii()) == was_set(0, "9fb4aae43c0f0b41")
+    expect contents("sky") == corrected(sky, 0) and contents("list") == contents("fresh")
+
+    expect set_star(0, "8abf5449d8cd5f2026b00000fb21bd4f") == was_set(0, "3eaaa5ee09a5a96f")
+    expect contents("sky") == sky and contents("list") == list
+  })
+}
+
+test "a star may lie across two blocks" with scenarios {
+  scenarios.run(main, autostart: false, () => {
+    _ = large_catalogue()
+    expect set_star(4095) == was_set(4095, "f913520a0dcfeec4")
+    expect run_command("locate sky list").stdout == "intact\n"
+    expect run_command("locate spare list")
+      == not_intact("damaged 0..131072\ndamaged 1572864..1600064\n")
+  })
+}
+
+test "a star may share its block with the checksum" with scenarios {
+  scenarios.run(main, autostart: false, () => {
+    _ = large_catalogue()
+    expect set_star(100_002) == was_set(100_002, "ec075e4555a17f36")
+    expect run_command("verify sky").stdout == "intact: 100,003 stars, checksum ec075e4555a17f36\n"
+    expect run_command("locate sky list").stdout == "intact\n"
+  })
+}
+
+test "set-star keeps a manifest's CRC and block size" with scenarios {
+  scenarios.run(main, autostart: false, () => {
+    expect run_command("make sky --stars 3 --seed 1").exit_code == 0
+    write_file("list", Manifest.of(Crc.new(any_crc.crc_32), 20, contents("sky")).save())
+    expect set_star(1) == was_set(1, "efcf7fe714bdc51c")
+    manifest = Manifest.load(contents("list"))
+    expect manifest.model == any_crc.crc_32 and manifest.block_size == 20
+    expect manifest.checksums == [0x366a_3ce5, 0xd6e5_38f5, 0x9b0d_479c, 0x4996_bd98]
+  })
+}
+
+// Runs set-star, and expects it to exit with 2 and leave both files alone.
+fn expect_refusal(operands: Str, reason: Str) {
+  (sky, list) = (contents("sky"), contents("list"))
+  answer = run_command("set-star {operands}")
+  expect answer.exit_code == 2 and answer.stdout == "" and answer.stderr.contains(reason)
+  expect contents("sky") == sky and contents("list") == list
+}
+
+test "set-star changes nothing if an operand is wrong" with scenarios {
+  scenarios.run(main, autostart: false, () => {
+    _ = large_catalogue()
+    expect_refusal("sky list 100003 {new_star}", "there's no star 100003")
+    expect_refusal("sky list {1 << 56} {new_star}", "there's no star {1 << 56}")
+    for number in ["-1", "1.5", "1,000", "9223372036854775808"] {
+      expect_refusal("sky list {number} {new_star}", "NUMBER")
+    }
+
+    for ending in ["", "f", "fff", "ffff", "fg", "+f", "é"] {
+      expect_refusal("sky list 0 {new_star[..30]}{ending}", "must be 32 hex digits")
+    }
+
+    expect_refusal("sky lost 0 {new_star}", "\"lost\": no such file or folder")
+    expect_refusal("lost list 0 {new_star}", "\"lost\": no such file or folder")
+    expect read_file_bytes("lost") is none
+    expect_refusal("sky sky 0 {new_star}", "can't be the same file")
+    expect_refusal("sky ./sky 0 {new_star}", "can't be the same file")
+    flip_bits("list", [100])
+    expect_refusal("sky list 0 {new_star}", "the manifest is refused: its own checksum is wrong")
+
+    _ = saved_catalogue(0)
+    expect run_command("index sky list").exit_code == 0
+    expect_refusal("sky list 0 {new_star}", "there's no star 0")
+  })
+}
+
+test "set-star refuses a file that isn't the manifest's catalogue" with scenarios {
+  scenarios.run(main, autostart: false, () => {
+    sky = small_catalogue()
+    write_file("sky", sky[..63])
+    expect_refusal("sky list 1 {new_star}", "its size doesn't fit a whole number of stars")
+    _ = saved_catalogue(4)
+    expect_refusal("sky list 1 {new_star}", "doesn't have the size that its manifest records")
+    expect run_command("make sky --stars 3 --seed 1").exit_code == 0
+    expect_refusal("sky list 1 {new_star}", "differs from its manifest in 20..30")
+  })
+}
+
+test "set-star refuses damage in its own blocks, and leaves other damage to repair" with scenarios {
+  at = each(0..64)
+  scenarios.run(main, autostart: false, () => {
+    sky = small_catalogue()
+    flip_bits("sky", [at])
+    if at < 8 {
+      expect_refusal("sky list 1 {new_star}", "it doesn't begin as a catalogue does")
+    } else if 20 <= at < 40 or at >= 50 {
+      expect_refusal("sky list 1 {new_star}", "differs from its manifest in {at / 10 * 10}..")
+    } else {
+      expect set_star(1).exit_code == 0 and run_command("verify sky").exit_code == 1
+      expect run_repair() == CommandResult { stdout: "copied 10 bytes\nintact\n" }
+      expect contents("sky") == corrected(sky, 1)
+    }
   })
 }

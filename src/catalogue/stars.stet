@@ -1,6 +1,7 @@
 // A catalogue file has a signature, then 16 bytes for each star, and last the CRC-64/XZ of all that
 // came before it. Its numbers are little-endian.
 import any_crc { Crc }
+import codec
 import io
 import random
 import ./shares
@@ -8,9 +9,25 @@ import ./shares
 pub const crc: Crc = Crc.new(any_crc.crc_64_xz)
 
 const signature = "STARCAT1"
-const star_size = 16
-const checksum_size = 8
+pub const star_size = 16
+pub const checksum_size = 8
 const stars_per_batch = 1 << 20
+
+// A star's bytes in the file's order. As text, they're in hex.
+pub data Star { bytes: List<u8> } where bytes.size == star_size
+
+pub Star is Shown {
+  fn text(self) -> Text { codec.hex(@bytes) }
+}
+
+pub Star is FromText {
+  misfit = "must be 32 hex digits"
+
+  fn read(text: Str) -> Star? {
+    bytes = try codec.from_hex(text)
+    if bytes.size == star_size { Star { bytes } } else { none }
+  }
+}
 
 pub type Verdict = intact(star_count: Size, checksum: u64) | damaged(Damage)
 
@@ -64,16 +81,29 @@ pub fn verify(path: Path) -> Verdict {
 
 // The caller has to check that the file doesn't change meanwhile.
 pub fn verdict_on(file: io.File) -> Verdict {
+  size = file.size()
+  star_count = count_in(file, size) catch Damage(damage) { return :damaged(damage) }
+  stored = stored_checksum(file, size)
+  computed = shares.checksum(file, crc, 0, size - checksum_size)
+  if stored != computed { return :damaged(:wrong_checksum(stored, computed)) }
+  :intact(star_count, computed)
+}
+
+// Returns how many stars a file of `size` bytes has, if it's laid out as a catalogue.
+pub fn count_in(file: io.File, size: Size) -> Size {
   if not (file.read_exact(0, signature.size) is some(start) and start == signature.bytes) {
-    return :damaged(:no_signature)
+    fail Damage.no_signature
   }
 
-  checked_size = file.size() - checksum_size
-  star_bytes = checked_size - signature.size
-  if star_bytes < 0 or star_bytes % star_size != 0 { return :damaged(:wrong_size) }
-
-  trailer = file.read_exact(checked_size, checksum_size) else fail file.error(:changed)
-  (stored, computed) = (trailer.load_le64(0), shares.checksum(file, crc, 0, checked_size))
-  if stored != computed { return :damaged(:wrong_checksum(stored, computed)) }
-  :intact(star_bytes / star_size, computed)
+  star_bytes = size - signature.size - checksum_size
+  if star_bytes < 0 or star_bytes % star_size != 0 { fail Damage.wrong_size }
+  star_bytes / star_size
 }
+
+pub fn stored_checksum(file: io.File, size: Size) -> u64 {
+  trailer = file.read_exact(size - checksum_size, checksum_size) else fail file.error(:changed)
+  trailer.load_le64(0)
+}
+
+// Says where a star's bytes begin in the file.
+pub fn start_of(number: Size) -> Size { signature.size + number * star_size }

@@ -1,0 +1,86 @@
+// Corrects one star in place. The manifest is only replaced once the catalogue is on disk, so until
+// then it describes the old catalogue, and `repair` can go back to that.
+import any_crc { ByteRange, Manifest }
+import file_changes
+import io
+import system
+import ./blocks { Refusal }
+import ./patching { Patch }
+import ./shares
+import ./stars { Damage, Star }
+import ./writing { Target }
+
+pub type Obstacle =
+  | no_such_star(number: Size, star_count: Size)
+  | bad_layout(Damage)
+  | other_size
+  | damaged_block(ByteRange)
+
+pub Obstacle is Shown {
+  fn text(self) -> LogLine {
+    match self {
+      :no_such_star(number, star_count) =>
+        "there's no star {number}, since the catalogue has {star_count}, numbered from 0"
+      :bad_layout(damage) => "the catalogue is damaged: {system.unquoted_line("{damage}")}"
+      :other_size => "the catalogue doesn't have the size that its manifest records"
+      :damaged_block(block) =>
+        "the catalogue differs from its manifest in {block.start}..{block.end}, so repair it first"
+    }
+  }
+}
+
+// What setting a star changes, and the checksum and manifest that result.
+data Plan { star: Patch, trailer: Patch, checksum: u64, manifest: Manifest }
+
+// Returns the catalogue's new checksum, once both files are on disk.
+pub fn set_star(path: Path, manifest_path: Path, number: Size, star: Star) -> u64 {
+  if io.is_same_file(path, manifest_path) { fail Refusal.same_file }
+  var target = Target.open(path)
+  manifest = blocks.read_manifest(manifest_path)
+  plan = target.file.fail_if_changed(() => make_plan(target.file, manifest, number, star))
+
+  // The new manifest is written first, so that a full disk or a protected folder stops the command
+  // before the catalogue changes. It takes the old one's place when this block ends.
+  file_changes.save_by_writer(manifest_path, pending => {
+    pending.add(plan.manifest.save())
+    pending.flush()
+
+    target.write_at(plan.star.at, plan.star.after)
+    target.write_at(plan.trailer.at, plan.trailer.after)
+    target.file.sync()
+    target.fail_if_changed()
+  })
+
+  plan.checksum
+}
+
+fn make_plan(file: io.File, manifest: Manifest, number: Size, new_star: Star) -> Plan {
+  size = file.size()
+  star_count = stars.count_in(file, size) catch Damage(damage) { fail Obstacle.bad_layout(damage) }
+  if size != manifest.data_size { fail Obstacle.other_size }
+  if number >= star_count { fail Obstacle.no_such_star(number, star_count) }
+
+  star_at = stars.start_of(number)
+  old_star = file.read_exact(star_at, stars.star_size) else fail file.error(:changed)
+  star = Patch { at: star_at, before: old_star, after: new_star.bytes }
+
+  checked_size = size - stars.checksum_size
+  stored = stars.stored_checksum(file, size)
+  checksum = star.new_checksum(stars.crc, stored, checked_size)
+  trailer = Patch { at: checked_size, before: stored.le_bytes(), after: checksum.le_bytes() }
+
+  fail_if_damaged(file, manifest, [star, trailer])
+  Plan { star, trailer, checksum, manifest: patching.new_manifest(manifest, [star, trailer]) }
+}
+
+// The new checksums are worked out from the old bytes, so those have to be right. So does the rest
+// of their blocks, since no spare will match one that has been patched.
+fn fail_if_damaged(file: io.File, manifest: Manifest, patches: [Patch]) {
+  crc = manifest.crc()
+  for k in patching.touched_blocks(manifest, patches) {
+    block = manifest.block(k)
+    if shares.checksum(file, crc, block.start, block.end - block.start) != manifest.checksums[k] {
+      fail Obstacle.damaged_block(block)
+    }
+  }
+}
