@@ -35,7 +35,9 @@ data Plan { star: Patch, trailer: Patch, checksum: u64, manifest: Manifest }
 // Returns the catalogue's new checksum, once both files are on disk.
 pub fn set_star(path: Path, manifest_path: Path, number: Size, star: Star) -> u64 {
   if io.is_same_file(path, manifest_path) { fail Refusal.same_file }
-  var target = Target.open(path)
+
+  // The manifest is read after the wait for a turn, since the run before this one replaces it.
+  var target = Target.open_in_turn(path)
   manifest = blocks.read_manifest(manifest_path)
   plan = target.file.fail_if_changed(() => make_plan(target.file, manifest, number, star))
 

@@ -2,8 +2,8 @@ import any_crc { Crc, Manifest }
 import codec
 import crc
 import server/scenarios {
-  CommandResult, check_all_or_nothing, main_host, power_loss, read_file_bytes, run_command, wait,
-  write_file,
+  CommandResult, check_all_or_nothing, check_concurrent, main_host, power_loss, read_file_bytes,
+  run_command, wait, write_file,
 }
 import sim
 
@@ -492,5 +492,36 @@ test "set-star refuses damage in its own blocks, and leaves other damage to repa
       expect run_repair() == CommandResult { stdout: "copied 10 bytes\nintact\n" }
       expect contents("sky") == corrected(sky, 1)
     }
+  })
+}
+
+test "a set-star that's stopped can be repaired, and one that has answered lasts" with scenarios {
+  // Star 31 lies across two of the disk's sectors, so its write can be torn.
+  block_size = each(100, 512, 65536)
+  scenarios.run(main, autostart: false, () => {
+    sky = saved_catalogue(70)
+    write_file("spare", sky)
+    expect run_command("index sky list --block-size {block_size}").exit_code == 0
+
+    if simulate(() => set_star(31)).stdout != "" {
+      power_loss()
+      expect contents("sky") == corrected(sky, 31)
+      expect run_command("locate sky list").stdout == "intact\n"
+    }
+
+    expect run_repair().stdout.ends_with("\nintact\n")
+    expect contents("sky") == sky or contents("sky") == corrected(sky, 31)
+    expect Manifest.load(contents("list")).block_size == block_size
+  })
+}
+
+test "two set-stars at once take turns" with scenarios {
+  other = each(0, 2)
+  scenarios.run(main, autostart: false, () => {
+    _ = small_catalogue()
+    check_concurrent(
+      "set-star sky list 0 {new_star}",
+      "set-star sky list {other} {"5a".repeat(16)}",
+    )
   })
 }

@@ -8,6 +8,13 @@ pub fn Target.open(path: Path) -> Target {
   Target { last_seen: file.stat(), file }
 }
 
+// Waits until no one else has opened the file this way, and keeps them out until it's dropped.
+pub fn Target.open_in_turn(path: Path) -> Target {
+  file = io.open_to_write(path, create: false)
+  file.lock()
+  Target { last_seen: file.stat(), file }
+}
+
 pub fn Target.fail_if_changed(self) {
   now = @file.stat()
   if now.size != @last_seen.size or now.modified != @last_seen.modified {

@@ -1,0 +1,51 @@
+import file_details
+import system { FakeDisk }
+
+with Fs, Disk, FileInfo, FileControl = FakeDisk.new()
+
+const new_star: Star = Star { bytes: "a brand new star".bytes }
+
+// Saves a catalogue as sky, with its manifest as list and a copy as spare.
+fn set_up(star_count: Size, crc: any_crc.Crc, block_size: Int) {
+  _ = stars.make("sky", star_count, 0)
+  io.save("spare", io.read("sky"))
+  io.save("list", Manifest.of(crc, block_size, io.read("sky")).save())
+}
+
+test "a manifest that's a link to the catalogue is refused" {
+  set_up(2, stars.crc, 8)
+  file_details.make_symlink("sky", "soft")
+  file_details.make_hard_link("sky", "hard")
+  expect set_star("sky", "soft", 0, new_star) fails :same_file
+  expect set_star("sky", "hard", 0, new_star) fails :same_file
+}
+
+fn bytes_read() -> Int {
+  Disk.read_at.calls.sum(call => if call.result is :ok(size) { size } else { 0 })
+    + Disk.read_at_yielding.calls.sum(call => if call.result is :ok(size) { size } else { 0 })
+}
+
+test "little more is read than the blocks that change" {
+  set_up(100_003, stars.crc, 65536)
+  earlier = bytes_read()
+  _ = set_star("sky", "list", 4095, new_star)
+  read = bytes_read() - earlier
+  changed = blocks.locate("spare", "list").damaged.sum(range => range.end - range.start)
+  expect changed == 158_272 and changed <= read < changed + 1000
+}
+
+test "the catalogue doesn't change if there's no room for the new manifest" {
+  set_up(2, stars.crc, 8)
+  Fs.free_bytes = 100
+  expect set_star("sky", "list", 0, new_star) fails io.Error { reason: :full, .. }
+  expect io.read("sky") == io.read("spare") and blocks.locate("sky", "list").is_intact()
+}
+
+test "nothing is written to a catalogue that something else has changed meanwhile" {
+  set_up(2, stars.crc, 8)
+  earlier = io.open("sky").stat()
+  set_up(3, stars.crc, 8)
+  Disk.stat_file.answer_next(:ok(earlier))
+  expect set_star("sky", "list", 0, new_star) fails io.Error { reason: :changed, .. }
+  expect io.read("sky") == io.read("spare") and blocks.locate("sky", "list").is_intact()
+}
