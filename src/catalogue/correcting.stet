@@ -29,8 +29,13 @@ pub Obstacle is Shown {
   }
 }
 
-// What setting a star changes, and the checksum and manifest that result.
-data Plan { star: Patch, trailer: Patch, checksum: u64, manifest: Manifest }
+data Plan {
+  star: Patch,
+  trailer: Patch,
+  checksum: u64,        // the catalogue's new one
+  manifest: Manifest,   // of the new catalogue
+  stand_in: Manifest?,  // of the old one, if its own is too weak to undo a partial write
+}
 
 // Returns the catalogue's new checksum, once both files are on disk.
 pub fn set_star(path: Path, manifest_path: Path, number: Size, star: Star) -> u64 {
@@ -46,6 +51,7 @@ pub fn set_star(path: Path, manifest_path: Path, number: Size, star: Star) -> u6
   file_changes.save_by_writer(manifest_path, pending => {
     pending.add(plan.manifest.save())
     pending.flush()
+    if plan.stand_in is some(stand_in) { io.save(manifest_path, stand_in.save()) }
 
     target.write_at(plan.star.at, plan.star.after)
     target.write_at(plan.trailer.at, plan.trailer.after)
@@ -72,7 +78,21 @@ fn make_plan(file: io.File, manifest: Manifest, number: Size, new_star: Star) ->
   trailer = Patch { at: checked_size, before: stored.le_bytes(), after: checksum.le_bytes() }
 
   fail_if_damaged(file, manifest, [star, trailer])
-  Plan { star, trailer, checksum, manifest: patching.new_manifest(manifest, [star, trailer]) }
+  is_too_weak = patching.could_hide_a_mix(manifest, star, trailer)
+  Plan {
+    star,
+    trailer,
+    checksum,
+    manifest: patching.new_manifest(manifest, [star, trailer]),
+    stand_in: if is_too_weak { manifest_from_checksum(stored, size) } else { none },
+  }
+}
+
+// Makes a strong manifest without reading the catalogue. One block has all that its checksum
+// covers, and the other has the checksum itself.
+fn manifest_from_checksum(checksum: u64, size: Size) -> Manifest {
+  checksums: List<u64> = [checksum, stars.crc.checksum(checksum.le_bytes())]
+  Manifest.from_checksums(stars.crc.model, size - stars.checksum_size, size, checksums)
 }
 
 // The new checksums are worked out from the old bytes, so those have to be right. So does the rest

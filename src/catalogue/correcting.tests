@@ -1,5 +1,7 @@
 import file_details
 import system { FakeDisk }
+import /tests/models { AnyModel }
+import ./mending
 
 with Fs, Disk, FileInfo, FileControl = FakeDisk.new()
 
@@ -48,4 +50,47 @@ test "nothing is written to a catalogue that something else has changed meanwhil
   Disk.stat_file.answer_next(:ok(earlier))
   expect set_star("sky", "list", 0, new_star) fails io.Error { reason: :changed, .. }
   expect io.read("sky") == io.read("spare") and blocks.locate("sky", "list").is_intact()
+}
+
+type StarNumber = Int where 0 <= it < 3
+type AnyBlockSize = Int where 1 <= it <= 70
+
+test "with any manifest, a failure at any change to the disk can be repaired" (
+  model: AnyModel,
+  block_size: AnyBlockSize,
+  number: StarNumber,
+  bytes: [u8; 16],
+) {
+  crc = model.crc()
+  set_up(3, crc, block_size)
+  original = io.read("sky")
+  var expected = copy original
+  expected[8 + 16 * number..24 + 16 * number].copy_from(bytes)
+  expected.store_le64(56, stars.crc.checksum(expected[..56]))
+
+  for changes_made in 0..100 {
+    set_up(3, crc, block_size)
+    Fs.failing_changes = [changes_made]
+    checksum = some(set_star("sky", "list", number, Star { bytes })) catch io.Error(_) { none }
+    Fs.failing_changes = []
+    if checksum is not none {
+      expect checksum == expected.load_le64(56) and io.read("sky") == expected
+      expect io.read("list") == Manifest.of(crc, block_size, expected).save()
+      return
+    }
+
+    expect mending.repair("sky", "list", "spare").report.is_intact()
+    expect io.read("sky") == original or io.read("sky") == expected
+  }
+
+  panic("the star was never set")
+}
+
+test "only a weak manifest gets a stand-in, which describes the old catalogue" {
+  parity = any_crc.Model { ..any_crc.crc_32, width: 1, polynomial: 1, initial: 0, final_mask: 0 }
+  model = each(parity, any_crc.crc_32, any_crc.crc_64_xz)
+  set_up(3, any_crc.Crc.new(model), each(1, 20, 65536))
+  plan = make_plan(io.open("sky"), blocks.read_manifest("list"), 1, new_star)
+  expect plan.stand_in
+    == if model == parity { some(Manifest.of(stars.crc, 56, io.read("sky"))) } else { none }
 }

@@ -525,3 +525,28 @@ test "two set-stars at once take turns" with scenarios {
     )
   })
 }
+
+test "a stopped set-star can be repaired even if the manifest's CRC misses the new star"
+    with scenarios {
+  // Adding CRC-32's polynomial leaves its checksum as it was. So the manifest misses either the
+  // whole star, or just the half on one side of a sector's end.
+  (missed, noticed) = ("410671db01000000", "0100000000000000")
+  difference = each(missed + missed, missed + noticed, noticed + missed)
+  scenarios.run(main, autostart: false, () => {
+    sky = saved_catalogue(70)
+    write_file("spare", sky)
+    write_file("list", Manifest.of(Crc.new(any_crc.crc_32), 100, sky).save())
+    var star = codec.from_hex(difference) else panic("that isn't hex")
+    for k in 0..16 { star[k] ^= sky[504 + k] }
+    expected = corrected(sky, 31, codec.hex(star))
+
+    if simulate(() => set_star(31, codec.hex(star))).stdout != "" {
+      power_loss()
+      expect contents("sky") == expected
+      expect contents("list") == Manifest.of(Crc.new(any_crc.crc_32), 100, expected).save()
+    }
+
+    expect run_repair().stdout.ends_with("\nintact\n")
+    expect contents("sky") == sky or contents("sky") == expected
+  })
+}

@@ -58,3 +58,45 @@ fn new_block_checksum(manifest: Manifest, crc: Crc, k: Size, patches: [Patch]) -
 
   checksum
 }
+
+// Says whether writing two patches could stop at a point where the manifest misses part of the
+// change. Restoring the blocks that fail its check would then leave a mix of old bytes and new.
+pub fn could_hide_a_mix(manifest: Manifest, first: Patch, second: Patch) -> Bool {
+  (crc, touched) = (manifest.crc(), touched_blocks(manifest, [first, second]))
+  for first_part in first.partial_writes() {
+    for second_part in second.partial_writes() {
+      written = [first_part, second_part]
+      var missed = 0
+      for k in touched {
+        if new_block_checksum(manifest, crc, k, written) == manifest.checksums[k] {
+          missed += written.sum(part => part.within(manifest.block(k)).changed_count())
+        }
+      }
+
+      // If it misses the whole change, then all of that was written, and it all stays.
+      if 0 < missed < first.changed_count() + second.changed_count() { return true }
+    }
+  }
+
+  false
+}
+
+// Returns what may be left of a write. A failure keeps its start, and a power cut either end.
+fn Patch.partial_writes(self) -> List<Patch> {
+  var parts = List<Patch>()
+  for cut in 0..@before.size {
+    parts.push(Patch { ..self, after: @after[..cut] + @before[cut..] })
+    parts.push(Patch { ..self, after: @before[..cut] + @after[cut..] })
+  }
+
+  parts
+}
+
+fn Patch.changed_count(self) -> Int {
+  var count = 0
+  for k, byte in @before {
+    if byte != @after[k] { count += 1 }
+  }
+
+  count
+}
