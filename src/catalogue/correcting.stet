@@ -39,6 +39,26 @@ data Plan {
 
 // Returns the catalogue's new checksum, once both files are on disk.
 pub fn set_star(path: Path, manifest_path: Path, number: Size, star: Star) -> u64 {
+  // It only writes the star in its place, and the last eight bytes. So the file never grows.
+  claim before io.File.write_at(_, at, bytes) {
+    any io.File.size(_) returned size {
+      (at == 8 + 16 * number and bytes == star.bytes and at + bytes.size <= size - 8)
+        or (at == size - 8 and bytes.size == 8)
+    }
+  }
+
+  claim never uses files except [
+    files.read,
+    io.open_to_write,
+    io.File.lock,
+    io.File.write_at,
+    io.File.sync,
+    io.save,
+    file_changes.save_by_writer,
+    file_changes.Writer.add,
+    file_changes.Writer.flush,
+  ]
+
   if io.is_same_file(path, manifest_path) { fail Refusal.same_file }
 
   // The manifest is read after the wait for a turn, since the run before this one replaces it.
