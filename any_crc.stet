@@ -251,6 +251,25 @@ pub proof fn pieces_give_the_whole(crc: Crc, left: [u8], right: [u8], whole: [u8
   claim crc.combine(crc.checksum(left), crc.checksum(right), right.size) == crc.checksum(whole)
 }
 
+// If some bytes are replaced by as many others, the new checksum follows from the old one, without
+// the bytes on either side.
+pub proof fn replacing_gives_the_whole(
+  crc: Crc,
+  earlier: [u8],
+  middle: [u8],
+  other: [u8],
+  later: [u8],
+) {
+  require middle.size == other.size, later.size <= 1 << 56
+
+  claim crc_of(crc.model, earlier + other + later)
+    == crc_of(crc.model, earlier + middle + later)
+      ^ crc.combine(crc.checksum(middle), 0, later.size)
+      ^ crc.combine(crc.checksum(other), 0, later.size)
+
+  middles_are_swapped(crc.model, earlier, middle, other, later)
+}
+
 // Returns the same as `checksum`, but divides large input among the machine's cores. The
 // runtime may allocate to start its threads, but scanning a share doesn't.
 pub fn Crc.parallel_checksum(self, bytes: [u8]) -> u64 {

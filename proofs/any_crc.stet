@@ -268,6 +268,80 @@ proof fn combining_joins(model: Model, left: [u8], right: [u8]) {
 
 proof fn xor_cancels(a: u64, b: u64, c: u64) { claim (a ^ b) ^ (b ^ c) == a ^ c by bits }
 
+// Returns the register behind `combine(checksum, 0, size)`.
+spec fn carried(model: Model, checksum: u64, size: Int) -> u64 {
+  require 1 <= model.width <= 64
+
+  register = register_of(model, remainder_behind(model, checksum))
+  divisor_of(model).after_zeros(register ^ register_of(model, model.initial), size)
+    ^ register_of(model, remainder_behind(model, 0))
+}
+
+// Returns what the last register owes to everything but the values of some bytes in the middle.
+spec fn surroundings(model: Model, earlier: [u8], middle_size: Int, later: [u8]) -> u64 {
+  require 1 <= model.width <= 64
+
+  (divisor, initial) = (divisor_of(model), register_of(model, model.initial))
+  start = divisor.after_zeros(register_after(model, earlier), middle_size)
+  divisor.after_zeros(start ^ divisor.after_zeros(initial, middle_size) ^ initial, later.size)
+    ^ divisor.after(0, later)
+    ^ register_of(model, remainder_behind(model, 0))
+}
+
+proof fn middle_is_carried(model: Model, earlier: [u8], middle: [u8], later: [u8]) {
+  require is_valid(model)
+
+  claim register_after(model, earlier + middle + later)
+    == surroundings(model, earlier, middle.size, later)
+      ^ carried(model, crc_of(model, middle), later.size)
+
+  (divisor, initial) = (divisor_of(model), register_of(model, model.initial))
+  register_gives_crc(model, middle)
+  pieces_follow(divisor, initial, earlier + middle, later)
+  pieces_follow(divisor, initial, earlier, middle)
+  start_separates(divisor, register_after(model, earlier + middle), later)
+  start_separates(divisor, register_after(model, earlier), middle)
+  start_separates(divisor, initial, middle)
+  start = divisor.after_zeros(register_after(model, earlier), middle.size)
+  (moved, added) = (divisor.after_zeros(initial, middle.size), divisor.after(0, middle))
+  (outer, inner) = (start ^ moved ^ initial, moved ^ added ^ initial)
+  prove start ^ added == outer ^ inner by bits
+  zeros_are_linear(divisor, outer, inner, later.size)
+  (a, b) = (divisor.after_zeros(outer, later.size), divisor.after_zeros(inner, later.size))
+  (rest, zero) = (divisor.after(0, later), register_of(model, remainder_behind(model, 0)))
+  prove a ^ b ^ rest == (a ^ rest ^ zero) ^ (b ^ zero) by bits
+}
+
+spec fn output_from(model: Model, register: u64) -> u64 {
+  require 1 <= model.width <= 64
+
+  output_of(model, remainder_in(model, register))
+}
+
+proof fn outputs_add(model: Model, a: u64, b: u64, c: u64) {
+  require 1 <= model.width <= 64
+
+  claim output_from(model, a ^ c)
+    == output_from(model, a ^ b) ^ output_from(model, b) ^ output_from(model, c) by bits
+}
+
+proof fn middles_are_swapped(model: Model, earlier: [u8], middle: [u8], other: [u8], later: [u8]) {
+  require is_valid(model), middle.size == other.size
+
+  spec removed = carried(model, crc_of(model, middle), later.size)
+  spec added = carried(model, crc_of(model, other), later.size)
+  claim crc_of(model, earlier + other + later)
+    == crc_of(model, earlier + middle + later)
+      ^ output_from(model, removed)
+      ^ output_from(model, added)
+
+  middle_is_carried(model, earlier, middle, later)
+  middle_is_carried(model, earlier, other, later)
+  outputs_add(model, surroundings(model, earlier, middle.size, later), removed, added)
+  register_gives_crc(model, earlier + middle + later)
+  register_gives_crc(model, earlier + other + later)
+}
+
 spec fn share_start(bytes: [u8], share_size: Size, k: Int) -> Int {
   require k >= 0
 

@@ -10,6 +10,19 @@ fn Patch.end(self) -> Int { @at + @before.size }
 pub fn Patch.new_checksum(self, crc: Crc, checksum: u64, size: Size) -> u64 {
   require @end() <= size
 
+  claim every earlier: List<u8> {
+    every later: List<u8> {
+      if later.size == size - @end()
+          and checksum == any_crc.crc_of(crc.model, earlier + @before + later) {
+        result == any_crc.crc_of(crc.model, earlier + @after + later)
+      }
+    }
+  } by {
+    if later.size == size - @end() {
+      any_crc.replacing_gives_the_whole(crc, earlier, @before, @after, later)
+    }
+  }
+
   // A CRC is linear, so this takes out what the old bytes added to it, and puts in the new ones'.
   later_size = size - @end()
   checksum
