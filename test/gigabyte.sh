@@ -1,5 +1,6 @@
 #!/bin/sh
 # Makes a catalogue of just over a gigabyte, verifies and indexes it, and then damages and mends it.
+# Last, it corrects a star in another.
 set -e
 
 folder=$(mktemp -d)
@@ -81,3 +82,18 @@ mends() {
 mends 131072
 : > "$sky"
 mends 1073742432
+
+# This one has the default size.
+rm "$sky" "$spare"
+"$folder/catalogue" make "$sky" > /dev/null
+catalogue index "$sky" "$list" > /dev/null
+
+# Linux counts what this shell's finished commands have read. Elsewhere, that isn't measured.
+bytes_read() { if [ -r /proc/$$/io ]; then sed -n 's/^rchar: //p' /proc/$$/io; else echo 0; fi; }
+
+earlier=$(bytes_read)
+answer=$("$folder/catalogue" set-star "$sky" "$list" 33554432 00112233445566778899aabbccddeeff)
+test $(($(bytes_read) - earlier)) -lt 1000000
+test "$answer" = "set star 33554432, checksum 8bdd322861938ba4"
+test "$(catalogue verify "$sky")" = "intact: 67,108,864 stars, checksum 8bdd322861938ba4"
+test "$(catalogue locate "$sky" "$list")" = intact
