@@ -105,6 +105,7 @@ src/catalogue saves a gigabyte of made-up stars, and verifies the file with a sh
     dd if=/dev/zero of=tmp/sky bs=4096 seek=99 count=1 conv=notrunc
     tmp/catalogue locate tmp/sky tmp/list             # damaged 393216..458752
     tmp/catalogue repair tmp/sky tmp/list tmp/spare   # copied 65536 bytes, and then intact
+    tmp/catalogue set-star tmp/sky tmp/list 33554432 00112233445566778899aabbccddeeff
 
 `verify` exits with 0 if the file is intact, 1 if it's damaged, and 2 if it can't be read. With the
 file cached, it takes 0.07 s and 3.5 MB of memory, or 0.27 s on one core.
@@ -118,11 +119,22 @@ file cached, it takes 0.07 s and 3.5 MB of memory, or 0.27 s on one core.
   spare, copies those that are whole and match the manifest, and cuts off any surplus. A gap before a
   copied block holds zeros. Once that's on disk, it prints `copied N bytes` and answers as `locate`
   would. If it's interrupted, run it again.
+- `set-star FILE MANIFEST NUMBER HEX` corrects one star in place. Stars are numbered from 0, and HEX is
+  32 hex digits in the file's order. It updates the catalogue's checksum and the manifest, which keeps
+  its CRC and block size. Once that's on disk, it prints `set star NUMBER, checksum CHECKSUM`.
+  - It reads only the signature and the blocks that it writes to. If those are damaged, or the number
+    or HEX is wrong, it exits with 2 and changes nothing.
+  - If it's interrupted or a write fails, `repair` with a copy from before leaves the catalogue intact,
+    with the old star or the new one. Once it has succeeded, make a new spare.
+  - If the manifest's CRC is too weak to notice part of the change, an interruption can leave a
+    CRC-64/XZ manifest of two blocks in its place, so that `repair` still works. That repair needs
+    memory for the whole catalogue. Make your own manifest again afterwards.
 
 They exit with 2 for a refused manifest or block size, or a file that can't be read or written or that
 something else changes meanwhile. For a cached gigabyte with default blocks, `index` takes 0.2 s,
-`locate` 0.1 s and `repair` from 0.25 s for one block to 1.5 s for all, each in 5 MB. With other block
-sizes, allow 24 bytes for each block, and room for one whole block in `repair`.
+`locate` 0.1 s and `repair` from 0.25 s for one block to 1.5 s for all, each in 5 MB. `set-star` reads
+at most 200 KB of the catalogue. With other block sizes, allow 24 bytes for each block, and room for
+one whole block in `repair`.
 
 Every command checks what the system returns when the file is read. If it has the file cached, that's
 the cached copy and not the disk's, which is taken to be enough.
@@ -167,6 +179,8 @@ These hold for every model that `Crc.new` accepts, and for data of any length.
   building the tables, the scalar lanes, the vector lanes and their short first block.
 - Given the true checksums of the pieces and the second one's true size, `update` and `combine` give
   the checksum of the whole, even if a piece is empty. `parallel_checksum` gives it too.
+- If some bytes are replaced by as many others, the new checksum follows from the old one and two
+  `combine`s, as `replacing_gives_the_whole` shows.
 - `combine` scans nothing, and multiplies at most once for every five bits of the size. That counts
   multiplications, and its time is only tested.
 - If the polynomial is odd, damage always changes the checksum when it's confined to neighbouring
@@ -192,9 +206,15 @@ These hold for every model that `Crc.new` accepts, and for data of any length.
 The proofs are about the source. They trust the compiler for the vector instructions and the runtime
 for the threads.
 
-Of the demo, only this is proved: `repair` writes only inside ranges that its comparison reported as
-damaged, and only resizes to the recorded size. That the comparison reads the file correctly, and that
-the right bytes go to the right file, are only tested.
+Of the demo, only these are proved:
+- `repair` writes only inside ranges that its comparison reported as damaged, and only resizes to the
+  recorded size. That the comparison reads the file correctly, and that the right bytes go to the right
+  file, are only tested.
+- All that `set-star` writes in place is the given star at its position, and the last eight bytes of a
+  file of the size that it found. That those go to the catalogue, and that it only replaces the
+  manifest, are only tested.
+- Given the true old checksum and old bytes, the calculation that `set-star` uses gives the true new
+  checksum. Reading those, and dividing the change among the manifest's blocks, are only tested.
 
 ## What's only tested
 - That definition.stet is what other people mean by a CRC. The package gives 31 published checksums,
@@ -226,3 +246,8 @@ the right bytes go to the right file, are only tested.
   cut or a disk fault at its file operations, it harms no sound block and the next run finishes. Once
   it has said `intact`, a power cut undoes nothing, unless an earlier run's sync failed (see NOTES.md).
   It's also tested against another writer, and against a second `repair`.
+- `set-star` gives the catalogue and the manifest that going through all of the data would, for
+  generated CRCs and block sizes, and reads under a megabyte of a gigabyte. It hides no damage. After a
+  kill, a power cut or a disk fault at its file operations, `repair` gives the old catalogue or the new
+  one, even for a star that's chosen to fool the manifest's CRC-32. Once it has answered, a power cut
+  undoes nothing. Two at once take turns.
