@@ -260,7 +260,7 @@ pub proof fn replacing_gives_the_whole(
   other: [u8],
   later: [u8],
 ) {
-  require middle.size == other.size, later.size <= 1 << 56
+  require middle.size == other.size, middle.size <= Size.max_items(), later.size <= 1 << 56
 
   claim crc_of(crc.model, earlier + other + later)
     == crc_of(crc.model, earlier + middle + later)
