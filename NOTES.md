@@ -69,6 +69,8 @@
 - "Never harms a block that was sound" means that `repair` never writes to one. If the block size
   isn't a multiple of the disk's sector, a disk that garbles a whole sector in a power cut could still
   harm a neighbouring block.
+- Rule 12 takes it that a disk only tears a write between sectors, which cuts a star in half at worst.
+  If nine or more of its bytes were kept, a star that's chosen to fool CRC-64/XZ could stay part-written.
 - `set-star` reads each block that it writes to in full, however large the manifest's blocks are.
 - Two `set-star`s on one catalogue take turns. The other commands don't wait for one, so a `make`,
   `index` or `repair` at the same time can leave the catalogue and its manifest out of step.

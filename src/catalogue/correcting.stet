@@ -73,8 +73,10 @@ pub fn set_star(path: Path, manifest_path: Path, number: Size, star: Star) -> u6
     pending.flush()
     if plan.stand_in is some(stand_in) { io.save(manifest_path, stand_in.save()) }
 
-    target.write_at(plan.star.at, plan.star.after)
+    // The file's end goes first, so that a limit on its size stops the command before the star.
+    // A limit can cut a write at any byte, and even a 64-bit CRC can miss nine changed bytes.
     target.write_at(plan.trailer.at, plan.trailer.after)
+    target.write_at(plan.star.at, plan.star.after)
     target.file.sync()
     target.fail_if_changed()
   })

@@ -43,6 +43,13 @@ test "the catalogue doesn't change if there's no room for the new manifest" {
   expect io.read("sky") == io.read("spare") and blocks.locate("sky", "list").is_intact()
 }
 
+test "the catalogue doesn't change if it's over the limit on a file's size" {
+  set_up(70, stars.crc, 65536)
+  Fs.max_file_size = each(504, 513, 520, 1128)  // Star 31 is at 504, and the checksum at 1128.
+  expect set_star("sky", "list", 31, new_star) fails io.Error { reason: :too_large, .. }
+  expect io.read("sky") == io.read("spare") and blocks.locate("sky", "list").is_intact()
+}
+
 test "nothing is written to a catalogue that something else has changed meanwhile" {
   set_up(2, stars.crc, 8)
   earlier = io.open("sky").stat()
