@@ -74,4 +74,5 @@
 - `set-star` reads each block that it writes to in full, however large the manifest's blocks are.
 - Two `set-star`s on one catalogue take turns. The other commands don't wait for one, so a `make`,
   `index` or `repair` at the same time can leave the catalogue and its manifest out of step.
-- The demo may exit with 101 if it can't write its output.
+- If `set-star` can't print its line, it exits with 2, though the star is set. The demo's other
+  commands may exit with 101 if they can't write their output.

@@ -37,3 +37,10 @@ if command -v prlimit > /dev/null; then
     cmp sky spare
   done
 fi
+
+# Lost output is a failure too, though the star is set by then.
+if [ -c /dev/full ]; then
+  fails ./catalogue set-star sky list 31 "$star" > /dev/full
+  test "$(od -An -v -tx1 -j 504 -N 16 sky | tr -d ' \n')" = "$star"
+  test "$(./catalogue locate sky list)" = intact
+fi

@@ -59,7 +59,9 @@ fn run(command: Command) -> u8 {
     }
     :set_star(file, manifest, number, star) => {
       checksum = correcting.set_star(file.path(), manifest.path(), number, star)
-      Console.print("set star {number}, checksum {checksum.hex(16)}")
+
+      // Unlike a print, this fails if the line is lost, so that the exit code is 2.
+      io.write_stdout("set star {number}, checksum {checksum.hex(16)}\n")
       0
     }
   }
