@@ -125,7 +125,8 @@ file cached, it takes 0.07 s and 3.5 MB of memory, or 0.27 s on one core.
   - It reads only the signature and the blocks that it writes to. If those are damaged, or the number
     or HEX is wrong, it exits with 2 and changes nothing.
   - If it's interrupted or a write fails, `repair` with a copy from before leaves the catalogue intact,
-    with the old star or the new one. Once it has succeeded, make a new spare.
+    with the old star or the new one. That relies on a disk tearing a write only between sectors (see
+    NOTES.md). Once it has succeeded, make a new spare.
   - If the manifest's CRC is too weak to notice part of the change, an interruption can leave a
     CRC-64/XZ manifest of two blocks in its place, so that `repair` still works. That repair needs
     memory for the whole catalogue. Make your own manifest again afterwards.
@@ -250,4 +251,5 @@ Of the demo, only these are proved:
   generated CRCs and block sizes, and reads under a megabyte of a gigabyte. It hides no damage. After a
   kill, a power cut or a disk fault at its file operations, `repair` gives the old catalogue or the new
   one, even for a star that's chosen to fool the manifest's CRC-32. Once it has answered, a power cut
-  undoes nothing. Two at once take turns.
+  undoes nothing. Two at once take turns. A limit on the file's size, or lost output, makes it exit
+  with 2, and can't leave part of a star.
