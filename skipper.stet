@@ -79,7 +79,7 @@ pub fn Skipper.skip_zeros(self, scanner: Scanner, register: u64, count: Size) ->
 
   var product = register
   digit_count = count.bit_width().ceil_div(digit_bits)
-  proof no_zeros(@divisor, register)
+  proof no_zeros(@divisor, register)  // Before the first digit, nothing has been skipped.
   for k in 0..digit_count {
     invariant product == @divisor.after_zeros(register, low_digits(count, k))
 

@@ -79,8 +79,10 @@ fn block_table(scanner: Scanner, distances: Distances) -> BlockTable {
       entries = nibble_entries(images, nibble, scanner.divisor, proof_only(distance))
       planes = transpose(entries)
       for j in 0..8 {
-        // The earlier groups, nibbles and planes all keep the entries that they were given.
+        // The earlier groups keep the entries that they were given.
         invariant has_groups(table, divisor, distances, group)
+
+        // So do this group's earlier nibbles, and this nibble's earlier planes.
         invariant every p in 0..8 {
           every i in 0..nibble {
             has_entries(table[p][i], divisor, distances, p, i, group + 1)

@@ -22,9 +22,11 @@ proof fn same_numbers_have_same_bytes(a: [u8], b: [u8], count: Int) {
     at = 8 * (count - 1)
     same_numbers_have_same_bytes(a, b, count - 1)
 
-    // Eight bytes are decided by the number that they spell.
+    // Each side's eight bytes spell its number.
     loads_64(a, at)
-    loads_64(b, at)
+    loads_64(b, at)  // So they spell the same one.
+
+    // Eight bytes are decided by the number that they spell.
     little_endian_same(a[at..at + 8], b[at..at + 8])
   }
 }
