@@ -180,13 +180,13 @@ These hold for every model that `Crc.new` accepts, and for data of any length.
   building the tables, the scalar lanes, the vector lanes and their short first block.
 - Given the true checksums of the pieces and the second one's true size, `update` and `combine` give
   the checksum of the whole, even if a piece is empty. `parallel_checksum` gives it too.
-- If some bytes are replaced by as many others, the new checksum follows from the old one and two
-  `combine`s, as `replacing_gives_the_whole` shows.
+- If you overwrite some bytes, you can work out the new checksum without reading the rest of the data.
+  `replacing_gives_the_whole`, in any_crc.stet, gives the formula.
 - `combine` scans nothing, and multiplies at most once for every five bits of the size. That counts
   multiplications, and its time is only tested.
-- If the polynomial is odd, damage always changes the checksum when it's confined to neighbouring
-  bytes that together are no wider than the CRC, such as any four for CRC-32. That says nothing of
-  widths under 8, or of bytes that are added or lost.
+- If the polynomial is odd, damage within a run of bytes that's no wider than the CRC always changes
+  the checksum. For CRC-32, that's any four bytes in a row. It says nothing of widths under 8, or of
+  bytes that are added or lost.
 - `checksum`, `update`, `combine` and `parallel_checksum` always finish. The package never panics,
   apart from testing on each call that a checksum passed to `update` or `combine` is in range, and
   that a manifest has the `block` that's asked for.
@@ -204,18 +204,25 @@ These hold for every model that `Crc.new` accepts, and for data of any length.
   what the loaded manifest saves as. Loading always finishes.
 - `Comparer.add` never allocates, and nor does the scan inside `Indexer.add`.
 
+A report goes by checksums, so "intact" doesn't prove that the bytes are the same. One change is missed
+every time: a block holds both the changed bytes and the data's own checksum, which was updated to
+match and uses the manifest's CRC. In the demo, that's so for a star that's set in the last block, and
+for any two catalogues of the same size that fit in one block. `locate` can't tell those apart, and
+`repair` will copy from the wrong one (see REVIEWS.md).
+
 The proofs are about the source. They trust the compiler for the vector instructions and the runtime
 for the threads.
 
 Of the demo, only these are proved:
 - `repair` writes only inside ranges that its comparison reported as damaged, and only resizes to the
-  recorded size. That the comparison reads the file correctly, and that the right bytes go to the right
-  file, are only tested.
-- All that `set-star` writes in place is the given star at its position, and the last eight bytes of a
-  file of the size that it found. That those go to the catalogue, and that it only replaces the
-  manifest, are only tested.
-- Given the true old checksum and old bytes, the calculation that `set-star` uses gives the true new
-  checksum. Reading those, and dividing the change among the manifest's blocks, are only tested.
+  size that the manifest records. That it writes the right bytes is only tested.
+- `set-star` writes nothing in place but the given star, at its position, and the file's last eight
+  bytes. It also saves a whole file, and that this is always the manifest is only tested.
+- Given the true old checksum and old bytes, `set-star`'s calculation gives the true new checksum.
+  Storing that, and updating each block's checksum in the manifest, are only tested.
+
+For all three, it's only tested that the arguments and files are read correctly, and that the writes
+happen, go to the right file and can be repaired after an interruption.
 
 ## What's only tested
 - That definition.stet is what other people mean by a CRC. The package gives 31 published checksums,
