@@ -58,3 +58,55 @@ NOTES.md names each of these gaps. I tried them, and each could hurt a user.
   and in pieces of seven bytes, for three CRCs and six block sizes.
 
 I didn't try a real power cut, a failing disk's cache, or files that the user may not write.
+
+## 2027-01-07, second review, of commit b381437
+This one looked where the first didn't, and found no new bug. Its cases start as the first one's do.
+
+The first review's bug is still there, and it reaches the default gigabyte too. Changing only the last
+eight bytes of star 67108863 left the manifest as it was, and `locate` called the old copy intact.
+
+### For the owner to decide
+No rule plainly forbids these, but I saw each, and each could hurt a user. The worst is first.
+1. **`set-star` and `repair` report success on a catalogue that was moved aside.** I made
+   `set-star sky list 0 NEW` wait, by holding `flock sky`, and ran `mv sky sky.bak; cp sky.bak sky`.
+   It printed its line and exited with 0, but the new star went into `sky.bak`. `sky` had the old star,
+   `list` was of the new one, and `repair sky list spare` couldn't mend that. Likewise `repair` printed
+   `intact` though a damaged file had taken the name `sky`. If the old file is replaced outright,
+   `set-star` exits with 2. Should both do that whenever the name has come to mean another file?
+2. **`repair` with the wrong manifest cuts down a sound catalogue, and doesn't say so.** After
+   `make tiny --stars 3` and `index tiny tiny-list`, `repair sky tiny-list spare` printed
+   `copied 0 bytes` and `damaged 0..64`, and exited with 1. `sky` had gone from 1600064 bytes to 64.
+   The ticket does say to cut off any surplus. Should it, when no block of either file matches?
+3. **`index sky spare` replaces the spare catalogue with a 280-byte manifest,** and exits with 0.
+   Should it refuse to save over any catalogue, as it does over the one that it's reading?
+4. **With the stand-in manifest, one bad byte anywhere in the spare defeats `repair`.** This adds to the
+   first review's gap 2. I gave `sky` a CRC-8 manifest (polynomial 7, default blocks), set star 0 to
+   31 zeros and a 1, and killed that at its third sync. With the spare damaged at byte 500000, `repair`
+   put back only the old checksum and printed `damaged 0..1600056`. `verify` had called `sky` intact,
+   and now called it damaged. The same spare mended it with the manifest that `set-star` had replaced.
+5. **`set-star` can say "access is denied" after it has changed the catalogue.** That happens if the
+   manifest is writable, but is someone else's and in a sticky folder such as /tmp. It exits with 2,
+   `locate` then reports damage, and a retry is refused. `repair` does undo it. The other refusals of
+   access that I tried changed nothing. Should the message say that a repair is needed?
+6. **`index sky /dev/stdout > list` exits with 0, but `locate` refuses that manifest,** since the line
+   `indexed 25 blocks` is on its end. A user might only learn that when it's needed.
+
+### Tried, with nothing found
+- A program that imports the package, against a separate bit-at-a-time model, for every width and all
+  four pairs of reflections. It covered checksums around the lanes' edges, `combine` with sizes around
+  2^32, 2^53 and 2^56, and manifests with blocks from 1 to 2^63 - 1. I ran it natively, as JavaScript
+  and as Wasm, each as a development build and a release, with and without `always_use_vectors`.
+- The same program's x86 vector code for AVX2 and for processors without it, by forcing the choice in a
+  copy of the binary.
+- Manifests of 256 MiB with seven block sizes and four CRCs, two with an even or zero polynomial. Also
+  20 million pieces of one byte, parallel calls from 64 parallel jobs, and a caller's own `stet test`.
+  No step took over three seconds.
+- A gigabyte with six block sizes, from 64 bytes to 512 MiB. Memory was about what README.md says.
+- Catalogues, manifests, spares and folders that may not be written or read, with root's right to
+  override file modes dropped.
+- SIGINT, SIGTERM and SIGHUP at `set-star`'s writes, syncs and rename. `repair` always gave the old
+  catalogue or the new one.
+- Closed standard streams, too few file descriptors, a small stack, `-` and /dev/fd as files,
+  modification times far from now, and `make` with 2^56 stars under a limit on the file's size.
+
+I didn't try arm64, a real power cut or a failing disk's cache.
