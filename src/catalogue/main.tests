@@ -550,3 +550,34 @@ test "a stopped set-star can be repaired even if the manifest's CRC misses the n
     expect contents("sky") == sky or contents("sky") == expected
   })
 }
+
+test "an old spare doesn't undo a correction in the last block" with scenarios {
+  scenarios.run(main, autostart: false, () => {
+    _ = large_catalogue()
+    expect set_star(100_002) == was_set(100_002, "ec075e4555a17f36")
+    write_file("fresh", contents("sky"))
+    expect run_command("locate spare list") == not_intact("damaged 1572864..1600064\n")
+
+    flip_bits("sky", [1_580_000])
+    damaged = contents("sky")
+    expect run_repair() == not_intact("copied 0 bytes\ndamaged 1572864..1600064\n")
+    expect contents("sky") == damaged
+
+    expect run_command("repair sky list fresh")
+      == CommandResult { stdout: "copied 27200 bytes\nintact\n" }
+    expect run_command("verify sky").stdout == "intact: 100,003 stars, checksum ec075e4555a17f36\n"
+  })
+}
+
+test "a catalogue of one block doesn't pass another's manifest" with scenarios {
+  scenarios.run(main, autostart: false, () => {
+    expect run_command("make sky --stars 4095 --seed 2").exit_code == 0
+    expect run_command("make other --stars 4095 --seed 1").exit_code == 0
+    expect run_command("index other list").exit_code == 0
+    expect run_command("locate sky list") == not_intact("damaged 0..65536\n")
+    expect_refusal("sky list 0 {new_star}", "differs from its manifest in 0..65536")
+
+    flip_bits("other", [100])
+    expect run_command("repair other list sky") == not_intact("copied 0 bytes\ndamaged 0..65536\n")
+  })
+}
