@@ -45,3 +45,55 @@ test "a failing disk never brings the wrong report" {
     expect report is none or report == expected
   })
 }
+
+// Saves the catalogue that has these stars, and returns its bytes.
+fn save_catalogue(path: Path, star_bytes: [u8]) -> List<u8> {
+  var bytes = concat(["STARCAT1", star_bytes])
+  bytes.put_le64(stars.crc.checksum(bytes))
+  io.save(path, bytes)
+  bytes
+}
+
+type StarNumber = Int where 0 <= it < 3
+type AnyBlockSize = Int where 1 <= it <= 70
+
+test "another catalogue fails the manifest in just the blocks where its bytes differ" (
+  star_bytes: [u8; 48],
+  changes: List<(StarNumber, [u8; 16])>,
+  block_size: AnyBlockSize,
+) {
+  var changed = star_bytes
+  for (number, star) in changes { changed[16 * number..16 * number + 16].copy_from(star) }
+  (sky, other) = (save_catalogue("sky", star_bytes), save_catalogue("other", changed))
+
+  _ = index("sky", "list", block_size)
+  damaged = locate("other", "list").damaged
+  for start in 0..sky.size by block_size {
+    end = min(start + block_size, sky.size)
+    expect damaged.any(range => range.start <= start < range.end)
+      == (sky[start..end] != other[start..end])
+  }
+}
+
+// Returns the checksum that `index` records for a catalogue of one star, which is one block.
+fn indexed_checksum(star: [u8]) -> u64 {
+  _ = save_catalogue("sky", star)
+  _ = index("sky", "list", 65536)
+  read_manifest("list").checksums[0]
+}
+
+// Drawn catalogues would never show a check that's only worth 47 bits, say. But a CRC is linear, so
+// its worth is how many of its changes, from flipping each bit of a star, are independent.
+test "all 64 bits of a block's check count, even beside the catalogue's own checksum" {
+  unchanged = indexed_checksum([0; 16])
+  var independent = List<u64>()
+  for bit in 0..128 {
+    var star = [u8(0); 16]
+    star[bit / 8] = u8(1) << (bit % 8)
+    var change = indexed_checksum(star) ^ unchanged
+    for earlier in independent { change = min(change, change ^ earlier) }
+    if change != 0 { independent.push(change) }
+  }
+
+  expect independent.size == 64
+}
