@@ -1,16 +1,7 @@
 # Notes
 
 ## Open questions about the spec
-- What should `set-star` do with a damaged catalogue? It exits with 2 and changes nothing if the file
-  isn't laid out as a catalogue, hasn't the manifest's size, or fails the manifest's check in a block
-  that holds any of the star or the checksum. Going on would hide that damage, or leave it beyond
-  `repair`. So a star that was changed by hand has to be repaired first. Damage in other blocks isn't
-  looked for, and can still be found and repaired afterwards.
-- A weak CRC can miss half of a correction, and then `repair` couldn't undo it. There rule 12 is put
-  above "keeps its CRC and its block size", but only while `set-star` writes. For that time it saves a
-  CRC-64/XZ manifest of the old catalogue, with its checksum as one block and all the rest as another.
-  An interruption leaves that one, so the manifest has to be made again after the `repair`. Would a
-  refusal be better? That would go against "any 16 bytes will do".
+None.
 
 ## Rules that must always hold
 1. I get the same check as the slow, bit-at-a-time calculation, for any width from 1 to 64, any
@@ -31,6 +22,8 @@
 11. Setting a star changes no byte of the catalogue but those of that star and of its checksum.
 12. If setting a star is interrupted, `repair` with a copy of the catalogue from before leaves it
     intact, with either the old star or the new one.
+13. A manifest from `index` tells any two different catalogues apart, except by the chance that any
+    64-bit check has.
 
 ## Other rules
 - "No allocation while scanning" covers checking bytes and combining checks. A manifest's list of
@@ -69,6 +62,14 @@
 - "Never harms a block that was sound" means that `repair` never writes to one. If the block size
   isn't a multiple of the disk's sector, a disk that garbles a whole sector in a power cut could still
   harm a neighbouring block.
+- `set-star` exits with 2 and changes nothing if the file isn't laid out as a catalogue, hasn't the
+  manifest's size, or fails the manifest's check in a block that holds any of the star or the checksum.
+  So a star that was changed by hand has to be repaired first. Damage in other blocks isn't looked for,
+  and can still be found and repaired afterwards.
+- A weak CRC can miss half of a correction, and then `repair` couldn't undo it. There rule 12 is put
+  above keeping the manifest's CRC and block size, but only while `set-star` writes. For that time it
+  saves a CRC-64/XZ manifest of the old catalogue, with its checksum as one block and all the rest as
+  another. An interruption leaves that one, so the manifest has to be made again after the `repair`.
 - Rule 12 takes it that a disk only tears a write between sectors, which cuts a star in half at worst.
   If nine or more of its bytes were kept, a star that's chosen to fool CRC-64/XZ could stay part-written.
 - `set-star` reads each block that it writes to in full, however large the manifest's blocks are.

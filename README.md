@@ -110,7 +110,7 @@ src/catalogue saves a gigabyte of made-up stars, and verifies the file with a sh
 `verify` exits with 0 if the file is intact, 1 if it's damaged, and 2 if it can't be read. With the
 file cached, it takes 0.07 s and 3.5 MB of memory, or 0.27 s on one core.
 
-- `index FILE MANIFEST [--block-size N]` saves a CRC-64/XZ manifest of the whole file, all at once or
+- `index FILE MANIFEST [--block-size N]` saves a CRC-64/NVME manifest of the whole file, all at once or
   not at all. Blocks have 65536 bytes by default. For a damaged catalogue, it answers as `verify` does
   and saves nothing. It won't save over the catalogue.
 - `locate FILE MANIFEST` takes a manifest of any CRC. It prints `intact` and exits with 0, or prints
@@ -131,11 +131,17 @@ file cached, it takes 0.07 s and 3.5 MB of memory, or 0.27 s on one core.
     CRC-64/XZ manifest of two blocks in its place, so that `repair` still works. That repair needs
     memory for the whole catalogue. Make your own manifest again afterwards.
 
-They exit with 2 for a refused manifest or block size, or a file that can't be read or written or that
-something else changes meanwhile. For a cached gigabyte with default blocks, `index` takes 0.2 s,
-`locate` 0.1 s and `repair` from 0.25 s for one block to 1.5 s for all, each in 5 MB. `set-star` reads
-at most 200 KB of the catalogue. With other block sizes, allow 24 bytes for each block, and room for
-one whole block in `repair`.
+**If you have a CRC-64/XZ manifest from an earlier `index`, index the catalogue again.** Such a manifest
+still works, and `set-star` keeps its CRC. But that's also the CRC of the catalogue's own checksum, so it
+can't tell two sound catalogues of one size apart if their stars differ only in the last block. It
+misses a star that's set there, and all of the stars if there's only one block. `locate` then calls the
+wrong catalogue intact, and `repair` copies from an old spare.
+
+The commands exit with 2 for a refused manifest or block size, or a file that can't be read or written
+or that something else changes meanwhile. For a cached gigabyte with default blocks, `index` takes
+0.2 s, `locate` 0.1 s and `repair` from 0.25 s for one block to 1.5 s for all, each in 5 MB. `set-star`
+reads at most 200 KB of the catalogue. With other block sizes, allow 24 bytes for each block, and room
+for one whole block in `repair`.
 
 Every command checks what the system returns when the file is read. If it has the file cached, that's
 the cached copy and not the disk's, which is taken to be enough.
@@ -206,9 +212,8 @@ These hold for every model that `Crc.new` accepts, and for data of any length.
 
 A report goes by checksums, so "intact" doesn't prove that the bytes are the same. One change is missed
 every time: a block holds both the changed bytes and the data's own checksum, which was updated to
-match and uses the manifest's CRC. In the demo, that's so for a star that's set in the last block, and
-for any two catalogues of the same size that fit in one block. `locate` can't tell those apart, and
-`repair` will copy from the wrong one (see REVIEWS.md).
+match and uses the manifest's CRC. So if your data holds a CRC of itself, give its manifest a polynomial
+that shares no factor with that one, as the demo does.
 
 The proofs are about the source. They trust the compiler for the vector instructions and the runtime
 for the threads.
@@ -250,6 +255,8 @@ happen, go to the right file and can be repaired after an interruption.
 - `index` and `locate` take under ten seconds for a gigabyte, and give no verdict on a file that grows
   meanwhile. A crash in `index` leaves the old manifest or the new one. Their memory and their use of
   all cores were only measured by hand.
+- A manifest from `index` tells generated catalogues apart in just the blocks where they differ, and all
+  64 bits of its check count in the block that holds the catalogue's checksum.
 - `repair` agrees with a plain version that knows the original. With a bad spare, and a kill, a power
   cut or a disk fault at its file operations, it harms no sound block and the next run finishes. Once
   it has said `intact`, a power cut undoes nothing, unless an earlier run's sync failed (see NOTES.md).

@@ -11,6 +11,12 @@ cd "$folder"
 ./catalogue index spare list
 cp spare sky
 
+# This is the same catalogue's manifest of CRC-64/XZ, as earlier versions of `index` saved it.
+base64 -d > xz_list << END
+Q1JDTElTVDFAAAAAAAAAAJM26qnr4fBC//////////8BAAAAAAAAAAEAAAAA
+AAAA//////////8AAAEAAAAAAHAEAAAAAAAAwMqCQmVzaraLhUK+JhFRNA==
+END
+
 # Runs a command that has to exit with 2 and give a message.
 fails() {
   code=0
@@ -19,8 +25,8 @@ fails() {
   grep -q '^catalogue: ' message
 }
 
-# Star 31 is at 504. This changes its first nine bytes by CRC-64/XZ's polynomial, so no checksum
-# would notice if only those were written.
+# Star 31 is at 504. This changes its first nine bytes by CRC-64/XZ's polynomial, so with xz_list no
+# checksum would notice if only those were written.
 star=$(
   set -- 0x85 0x1e 0x0e 0xaf 0x2b 0xaf 0xd8 0x92 1 1 1 1 1 1 1 1
   for byte in $(od -An -v -tu1 -j 504 -N 16 spare); do
@@ -32,9 +38,11 @@ star=$(
 # A limit on a file's size cuts a write at that very byte, here in the star or in the checksum.
 if command -v prlimit > /dev/null; then
   for limit in $(seq 504 520) $(seq 1128 1135); do
-    fails prlimit --fsize="$limit" ./catalogue set-star sky list 31 "$star"
-    ./catalogue repair sky list spare > /dev/null
-    cmp sky spare
+    for manifest in list xz_list; do
+      fails prlimit --fsize="$limit" ./catalogue set-star sky "$manifest" 31 "$star"
+      ./catalogue repair sky "$manifest" spare > /dev/null
+      cmp sky spare
+    done
   done
 fi
 

@@ -1,9 +1,13 @@
 // Checks a file block by block, with a manifest.
-import any_crc { BlockSize, Manifest, ManifestError, Report, manifest_signature }
+import any_crc { BlockSize, Crc, Manifest, ManifestError, Model, Report, manifest_signature }
 import io
 import system
 import ./shares
-import ./stars { Damage, crc }
+import ./stars { Damage }
+
+// This is CRC-64/NVME. Its polynomial has to share no factor with that of the catalogue's own
+// checksum, which would otherwise cancel out some or all of a change to the stars in its block.
+const index_crc = Crc.new(Model { ..any_crc.crc_64_xz, polynomial: 0xad93_d235_94c9_3659 })
 
 pub type Refusal = same_file | bad_manifest(ManifestError)
 
@@ -32,8 +36,8 @@ pub fn index(path: Path, manifest_path: Path, block_size: BlockSize) -> Indexing
 fn verify_and_index(file: io.File, block_size: BlockSize) -> Indexing {
   if stars.verdict_on(file) is :damaged(damage) { return :damaged(damage) }
   size = file.size()
-  checksums = shares.block_checksums(file, crc, block_size, size)
-  :indexed(Manifest.from_checksums(crc.model, block_size, size, checksums))
+  checksums = shares.block_checksums(file, index_crc, block_size, size)
+  :indexed(Manifest.from_checksums(index_crc.model, block_size, size, checksums))
 }
 
 // Compares any file with a manifest of any CRC.

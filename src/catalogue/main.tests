@@ -1,4 +1,4 @@
-import any_crc { Crc, Manifest }
+import any_crc { Crc, Manifest, Model }
 import codec
 import crc
 import server/scenarios {
@@ -6,6 +6,7 @@ import server/scenarios {
   run_command, wait, write_file,
 }
 import sim
+import /tests/reference
 
 test "a catalogue ends with the CRC-64 of all that comes before it" with scenarios {
   count = each(0, 1, 1000)
@@ -109,19 +110,30 @@ fn small_catalogue() -> List<u8> {
   contents("sky")
 }
 
-test "index saves a manifest with blocks of 64 KiB" with scenarios {
+const crc_64_nvme = Model {
+  width: 64,
+  polynomial: 0xad93_d235_94c9_3659,
+  initial: 0xffff_ffff_ffff_ffff,
+  reflect_input: true,
+  reflect_output: true,
+  final_mask: 0xffff_ffff_ffff_ffff,
+}
+
+expect reference.bit_at_a_time(crc_64_nvme, "123456789") == 0xae8b_1486_0a79_9888
+
+test "index saves a CRC-64/NVME manifest with blocks of 64 KiB" with scenarios {
   scenarios.run(main, autostart: false, () => {
     sky = large_catalogue()
     expect sky.size == 1_600_064 and contents("list").size == 280
     expect Manifest.load(contents("list")).checksums
-      == sky.chunks(65536).map(block => crc.crc64(0, block))
+      == sky.chunks(65536).map(block => reference.bit_at_a_time(crc_64_nvme, block))
   })
 }
 
 test "index covers every byte, however the blocks fall among shares and reads" with scenarios {
   block_size = each(7, 1000, 10_001, 262_144, 262_145, 320_016, Int.max_value())
   scenarios.run(main, autostart: false, () => {
-    expected = Manifest.of(Crc.new(any_crc.crc_64_xz), block_size, saved_catalogue(20_000))
+    expected = Manifest.of(Crc.new(crc_64_nvme), block_size, saved_catalogue(20_000))
     expect run_command("index sky list --block-size {block_size}")
       == CommandResult { stdout: "indexed {expected.checksums.size} blocks\n" }
     expect contents("list") == expected.save()
@@ -497,11 +509,11 @@ test "set-star refuses damage in its own blocks, and leaves other damage to repa
 
 test "a set-star that's stopped can be repaired, and one that has answered lasts" with scenarios {
   // Star 31 lies across two of the disk's sectors, so its write can be torn.
-  block_size = each(100, 512, 65536)
+  (block_size, model) = (each(100, 512, 65536), each(crc_64_nvme, any_crc.crc_64_xz))
   scenarios.run(main, autostart: false, () => {
     sky = saved_catalogue(70)
     write_file("spare", sky)
-    expect run_command("index sky list --block-size {block_size}").exit_code == 0
+    write_file("list", Manifest.of(Crc.new(model), block_size, sky).save())
 
     if simulate(() => set_star(31)).stdout != "" {
       power_loss()
@@ -579,5 +591,17 @@ test "a catalogue of one block doesn't pass another's manifest" with scenarios {
 
     flip_bits("other", [100])
     expect run_command("repair other list sky") == not_intact("copied 0 bytes\ndamaged 0..65536\n")
+  })
+}
+
+test "a manifest of CRC-64/XZ still serves, and keeps its CRC" with scenarios {
+  scenarios.run(main, autostart: false, () => {
+    (sky, xz) = (large_catalogue(), Crc.new(any_crc.crc_64_xz))
+    write_file("list", Manifest.of(xz, 65536, sky).save())
+    expect run_command("locate sky list") == CommandResult { stdout: "intact\n" }
+    flip_bits("sky", [70_000])
+    expect run_repair() == CommandResult { stdout: "copied 65536 bytes\nintact\n" }
+    expect set_star(0) == was_set(0, "9fb4aae43c0f0b41")
+    expect contents("list") == Manifest.of(xz, 65536, corrected(sky, 0)).save()
   })
 }
