@@ -605,3 +605,43 @@ test "a manifest of CRC-64/XZ still serves, and keeps its CRC" with scenarios {
     expect contents("list") == Manifest.of(xz, 65536, corrected(sky, 0)).save()
   })
 }
+
+test "another catalogue's manifest doesn't get a catalogue cut down" with scenarios {
+  (options, report) = each(
+    ("--stars 3 --seed 1", "damaged 0..64\nsurplus 1600000\n"),
+    ("--stars 50000 --seed -7", "damaged 786432..800016\nsurplus 800048\n"),
+  )
+  scenarios.run(main, autostart: false, () => {
+    sky = large_catalogue()
+    expect run_command("make other {options}").exit_code == 0
+    expect run_command("index other list").exit_code == 0
+    expect run_repair() == not_intact("copied 0 bytes\n{report}") and contents("sky") == sky
+  })
+}
+
+test "another catalogue's manifest doesn't get a damaged one cut down either" with scenarios {
+  scenarios.run(main, autostart: false, () => {
+    _ = large_catalogue()
+    expect run_command("make tiny --stars 3 --seed 1").exit_code == 0
+    expect run_command("index tiny list").exit_code == 0
+    flip_bits("sky", [70_000])
+    damaged = contents("sky")
+    expect run_repair() == not_intact("copied 0 bytes\ndamaged 0..64\nsurplus 1600000\n")
+    expect contents("sky") == damaged
+  })
+}
+
+test "surplus stays until no block is left damaged" with scenarios {
+  scenarios.run(main, autostart: false, () => {
+    sky = large_catalogue()
+    write_file("sky", sky + "12345".bytes)
+    flip_bits("sky", [70_000])
+    flip_bits("spare", [65_536])
+    expect run_repair() == not_intact("copied 0 bytes\ndamaged 65536..131072\nsurplus 5\n")
+    expect contents("sky").size == 1_600_069
+
+    write_file("spare", sky)
+    expect run_repair() == CommandResult { stdout: "copied 65536 bytes\nintact\n" }
+    expect contents("sky") == sky
+  })
+}
