@@ -330,6 +330,20 @@ test "once a repair has answered, a power cut undoes nothing, even of an earlier
   })
 }
 
+test "however a repair is stopped, the file is only shorter if no block is damaged" with scenarios {
+  is_spare_sound = each(true, false)
+  scenarios.run(main, autostart: false, () => {
+    sky = small_catalogue()
+    damage_small_catalogue(is_cut: false)
+    if not is_spare_sound { flip_bits("spare", [41]) }
+
+    _ = simulate(run_repair)
+    expect contents("sky").size == sky.size + 2 or contents("sky") == sky
+    power_loss()
+    expect contents("sky").size == sky.size + 2 or contents("sky") == sky
+  })
+}
+
 // Runs a repair, and does something else just before its nth file operation, if it has that many.
 fn repair_around<T: Owned>(operation: Int, other: concurrent fn() -> T) -> (CommandResult, T?) {
   sim.pause_at_file_operation(operation, 1m, run_repair, _ => {

@@ -21,6 +21,18 @@ pub fn repair(path: Path, manifest_path: Path, spare_path: Path) -> Repair {
     any blocks.read_manifest(_) returned manifest { size == manifest.data_size }
   }
 
+  // It never cuts a file that's left with a damaged block, even by a power cut. So the latest
+  // comparison found none, and no write has come since that or since the last sync.
+  claim before io.File.resize(_, _) {
+    last blocks.compare(_, _) returned report and report.damaged.is_empty()
+  }
+
+  claim before io.File.resize(_, _) {
+    after io.File.write_at(_, _, _) returned _ {
+      io.File.sync returned _ and blocks.compare returned _
+    }
+  }
+
   claim never uses files except [
     files.read,
     io.open_to_write,
