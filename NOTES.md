@@ -24,6 +24,7 @@ None.
     intact, with either the old star or the new one.
 13. A manifest from `index` tells any two different catalogues apart, except by the chance that any
     64-bit check has.
+14. A repair that leaves any block damaged never makes the file shorter.
 
 ## Other rules
 - "No allocation while scanning" covers checking bytes and combining checks. A manifest's list of

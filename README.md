@@ -116,9 +116,12 @@ file cached, it takes 0.07 s and 3.5 MB of memory, or 0.27 s on one core.
 - `locate FILE MANIFEST` takes a manifest of any CRC. It prints `intact` and exits with 0, or prints
   `damaged START..END` for each range, then `surplus N` if there's any, and exits with 1.
 - `repair FILE MANIFEST SPARE` mends the file in place. It reads only the damaged blocks from the
-  spare, copies those that are whole and match the manifest, and cuts off any surplus. A gap before a
-  copied block holds zeros. Once that's on disk, it prints `copied N bytes` and answers as `locate`
-  would. If it's interrupted, run it again.
+  spare, and copies those that are whole and match the manifest. A gap before a copied block holds
+  zeros. Once that's on disk, it prints `copied N bytes` and answers as `locate` would. If it's
+  interrupted, run it again.
+  - It cuts off surplus only if it leaves no block damaged. Otherwise the surplus stays, and is reported.
+  - It can't tell whose manifest it has been given. If the manifest and the spare are both another
+    catalogue's, the file becomes that catalogue.
 - `set-star FILE MANIFEST NUMBER HEX` corrects one star in place. Stars are numbered from 0, and HEX is
   32 hex digits in the file's order. It updates the catalogue's checksum and the manifest, which keeps
   its CRC and block size. Once that's on disk, it prints `set star NUMBER, checksum CHECKSUM`.
@@ -221,6 +224,8 @@ for the threads.
 Of the demo, only these are proved:
 - `repair` writes only inside ranges that its comparison reported as damaged, and only resizes to the
   size that the manifest records. That it writes the right bytes is only tested.
+- `repair` only resizes once its writes are synced, and a comparison since the last of them has reported
+  no damaged block. That the comparison reads the file correctly is only tested.
 - `set-star` writes nothing in place but the given star, at its position, and the file's last eight
   bytes. It also saves a whole file, and that this is always the manifest is only tested.
 - Given the true old checksum and old bytes, `set-star`'s calculation gives the true new checksum.
@@ -258,9 +263,10 @@ happen, go to the right file and can be repaired after an interruption.
 - A manifest from `index` tells generated catalogues apart in just the blocks where they differ, and all
   64 bits of its check count in the block that holds the catalogue's checksum.
 - `repair` agrees with a plain version that knows the original. With a bad spare, and a kill, a power
-  cut or a disk fault at its file operations, it harms no sound block and the next run finishes. Once
-  it has said `intact`, a power cut undoes nothing, unless an earlier run's sync failed (see NOTES.md).
-  It's also tested against another writer, and against a second `repair`.
+  cut or a disk fault at its file operations, it harms no sound block, shortens no file that it leaves
+  damaged, and the next run finishes. Once it has said `intact`, a power cut undoes nothing, unless an
+  earlier run's sync failed (see NOTES.md). It's also tested against another writer, and against a
+  second `repair`.
 - `set-star` gives the catalogue and the manifest that going through all of the data would, for
   generated CRCs and block sizes, and reads under a megabyte of a gigabyte. It hides no damage. After a
   kill, a power cut or a disk fault at its file operations, `repair` gives the old catalogue or the new

@@ -308,8 +308,9 @@ test "a repair that's stopped harms no sound block, and the next finishes the jo
     first = simulate(run_repair)
     now = contents("sky")
     expect now[..10] == sky[..10] and now[20..30] == sky[20..30]
-    expect first.stdout is "" | "copied 34 bytes\ndamaged 40..50\n"
-    expect run_repair().stdout.ends_with(" bytes\ndamaged 40..50\n")
+    report = if is_cut { "damaged 40..50\n" } else { "damaged 40..50\nsurplus 2\n" }
+    expect first.stdout == "" or first.stdout == "copied 34 bytes\n{report}"
+    expect run_repair().stdout.ends_with(" bytes\n{report}")
   })
 }
 

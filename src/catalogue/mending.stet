@@ -48,8 +48,19 @@ pub fn repair(path: Path, manifest_path: Path, spare_path: Path) -> Repair {
 
   before = blocks.compare(target.file, manifest)
   unmended = spare.fail_if_changed(() => copy_blocks(edit target, spare, manifest, before.damaged))
-  if before.surplus > 0 { target.cut_to(manifest.data_size) }
+  var report = sync_and_check(target, manifest, Report { ..before, damaged: unmended })
 
+  // While a block is damaged, the manifest may be another file's, and the surplus good stars.
+  if report.damaged.is_empty() and report.surplus > 0 {
+    target.cut_to(manifest.data_size)
+    report = sync_and_check(target, manifest, Report { damaged: [], surplus: 0 })
+  }
+
+  Repair { copied: total_size(before.damaged) - total_size(unmended), report }
+}
+
+// Returns the report on the file once it's on disk, and fails if that's worse than expected.
+fn sync_and_check(target: Target, manifest: Manifest, expected: Report) -> Report {
   // Even if this run wrote nothing, an interrupted one may have left writes that aren't yet on
   // disk.
   target.file.sync()
@@ -58,8 +69,8 @@ pub fn repair(path: Path, manifest_path: Path, spare_path: Path) -> Repair {
   // bytes.
   report = blocks.compare(target.file, manifest)
   target.fail_if_changed()
-  if has_new_damage(report, unmended) { fail target.file.error(:changed) }
-  Repair { copied: total_size(before.damaged) - total_size(unmended), report }
+  if has_new_damage(report, expected) { fail target.file.error(:changed) }
+  report
 }
 
 spec fn is_inside(start: Int, end: Int, ranges: [ByteRange]) -> Bool {
@@ -121,8 +132,9 @@ fn sound_runs(manifest: Manifest, crc: Crc, start: Size, batch: [u8]) -> List<By
 
 // Says whether a report has anything that the repair didn't leave. That gives away a change that
 // came during one of the repair's own writes, and so has no modification time of its own.
-fn has_new_damage(report: Report, unmended: [ByteRange]) -> Bool {
-  report.surplus > 0 or report.damaged.any(range => not is_covered(range, unmended))
+fn has_new_damage(report: Report, expected: Report) -> Bool {
+  report.surplus > expected.surplus
+    or report.damaged.any(range => not is_covered(range, expected.damaged))
 }
 
 // The ranges have to be in order, and apart.

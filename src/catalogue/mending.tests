@@ -8,9 +8,9 @@ fn set_up(original: [u8], block_size: Int, now: [u8], spare: [u8]) {
   io.save("spare", spare)
 }
 
-fn outcome(copied: Size, damaged: [(Size, Size)]) -> Repair {
+fn outcome(copied: Size, damaged: [(Size, Size)], surplus: Size = 0) -> Repair {
   ranges = damaged.map(((start, end)) => ByteRange { start, end })
-  Repair { copied, report: Report { damaged: ranges, surplus: 0 } }
+  Repair { copied, report: Report { damaged: ranges, surplus } }
 }
 
 test "a gap before a copied block holds zeros, which may be right" {
@@ -27,10 +27,14 @@ test "a block that's cut short in the spare isn't copied, even if its checksum i
   expect io.read("sky") == "\0\0\0\0XXXXXX".bytes
 }
 
-test "a file that's its own spare only loses its surplus" {
+test "a file that's its own spare only loses its surplus, and only if it's otherwise sound" {
   set_up("123456789", 4, now: "1234X6789AB", spare: "")
-  expect repair("sky", "list", "sky") == outcome(0, [(4, 8)])
-  expect io.read("sky") == "1234X6789".bytes
+  expect repair("sky", "list", "sky") == outcome(0, [(4, 8)], surplus: 2)
+  expect io.read("sky") == "1234X6789AB".bytes
+
+  io.save("sky", "123456789AB")
+  expect repair("sky", "list", "sky") == outcome(0, [])
+  expect io.read("sky") == "123456789".bytes
 }
 
 test "a block may be larger than a batch, or than the file" {
@@ -70,7 +74,7 @@ test "a repair equals one that knows the original" (
   spare_wear: Wear,
 ) {
   (now, spare) = (wear.apply(original), spare_wear.apply(original))
-  var expected = copy now.first_items(original.size), copied = 0
+  var expected = copy now, copied = 0
   for start in 0..original.size by 4 {
     end = min(start + 4, original.size)
     if now.slice(start, end) != original[start..end]
@@ -81,6 +85,8 @@ test "a repair equals one that knows the original" (
     }
   }
 
+  if expected.starts_with(original) { expected.truncate(original.size) }
+
   set_up(original, 4, now, spare)
   done = repair("sky", "list", "spare")
   expect done == Repair { copied, report: blocks.locate("sky", "list") }
@@ -88,8 +94,9 @@ test "a repair equals one that knows the original" (
 }
 
 test "damage is new unless it's within a range that was left unmended" {
-  unmended = outcome(0, [(4, 12), (16, 20)]).report.damaged
+  unmended = outcome(0, [(4, 12), (16, 20)]).report
   expect not has_new_damage(outcome(0, [each((4, 8), (8, 12), (4, 12)), (16, 20)]).report, unmended)
   expect has_new_damage(outcome(0, [each((0, 8), (8, 16), (4, 20), (20, 24))]).report, unmended)
   expect has_new_damage(Report { damaged: [], surplus: 1 }, unmended)
+  expect not has_new_damage(Report { damaged: [], surplus: 1 }, Report { ..unmended, surplus: 1 })
 }
