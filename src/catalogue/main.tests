@@ -161,6 +161,35 @@ test "index doesn't save over the catalogue" with scenarios {
   })
 }
 
+fn would_replace_catalogue() -> CommandResult {
+  refused("the manifest can't be saved over a catalogue")
+}
+
+test "index doesn't save over another catalogue, even if either is damaged" with scenarios {
+  (spare_size, is_damaged) = (each(1_600_064, 100), each(false, true))
+  scenarios.run(main, autostart: false, () => {
+    spare = copy large_catalogue()[..spare_size]
+    write_file("spare", spare)
+    if is_damaged { flip_bits("sky", [70_000]) }
+    expect run_command("index sky spare") == would_replace_catalogue()
+    expect contents("spare") == spare
+  })
+}
+
+test "index saves over a manifest, a damaged one or an empty file" with scenarios {
+  scenarios.run(main, autostart: false, () => {
+    _ = large_catalogue()
+    list = contents("list")
+    write_file("damaged", list)
+    flip_bits("damaged", [100])
+    write_file("empty", [])
+    for name in ["list", "damaged", "empty"] {
+      expect run_command("index sky {name}") == CommandResult { stdout: "indexed 25 blocks\n" }
+      expect contents(name) == list
+    }
+  })
+}
+
 test "index answers as verify does for a damaged catalogue, and saves nothing" with scenarios {
   scenarios.run(main, autostart: false, () => {
     sky = small_catalogue()
