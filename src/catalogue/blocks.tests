@@ -97,3 +97,31 @@ test "all 64 bits of a block's check count, even beside the catalogue's own chec
 
   expect independent.size == 64
 }
+
+type Naming = own_name | symbolic_link | hard_link
+type SignatureSize = Int where 0 <= it <= 8
+
+test "index replaces any file, by any name, unless it begins as a catalogue does" (
+  signature_size: SignatureSize,
+  rest: List<u8>,
+) {
+  sky = save_catalogue("sky", [0; 16])
+  is_sound = each(true, false)
+  if not is_sound { io.save("sky", sky[..31]) }
+
+  other = concat(["STARCAT1".bytes[..signature_size], rest])
+  io.save("other", other)
+  match each(Naming.all) {
+    :own_name => io.rename("other", "list")
+    :symbolic_link => file_details.make_symlink("other", "list")
+    :hard_link => file_details.make_hard_link("other", "list")
+  }
+
+  indexing = some(index("sky", "list", 8)) catch Refusal(_) { none }
+  expect (indexing is none) == other.starts_with("STARCAT1")
+  if is_sound and indexing is not none {
+    expect locate("sky", "list").is_intact()
+  } else {
+    expect io.read("list") == other
+  }
+}

@@ -176,6 +176,26 @@ test "index doesn't save over another catalogue, even if either is damaged" with
   })
 }
 
+test "index doesn't save over a catalogue that arrives while it reads" with scenarios {
+  scenarios.run(main, autostart: false, () => {
+    sky = small_catalogue()
+    flip_bits("sky", [20])
+    start = sim.file_operations()
+    expect run_command("index sky list").exit_code == 1
+    verifying = sim.file_operations() - start
+
+    // This pause comes as the catalogue has been verified, and before its blocks are read.
+    write_file("sky", sky)
+    (answer, _) = sim.pause_at_file_operation(
+      verifying,
+      1m,
+      () => run_command("index sky list --block-size 1"),
+      _ => write_file("list", sky),
+    )
+    expect answer == would_replace_catalogue() and contents("list") == sky
+  })
+}
+
 test "index saves over a manifest, a damaged one or an empty file" with scenarios {
   scenarios.run(main, autostart: false, () => {
     _ = large_catalogue()
