@@ -50,6 +50,8 @@ None.
   read that alters neither, as one through a memory map may.
 - `index` refuses a manifest path that leads to the catalogue by any name or link. Likewise `repair` and
   `set-star` refuse to write to the manifest's own file.
+- `index` won't replace a regular file that it may not read, since that could be a catalogue. It looks
+  again just before it saves, but can miss a catalogue that takes the manifest's name during the save.
 - `index` and `repair` print "blocks" and "bytes" even after a 1.
 - `locate` and `repair` work on any regular file, and not just a catalogue.
 - `repair` doesn't create a missing file. It needs a file that it may write and a spare that it can

@@ -112,7 +112,8 @@ file cached, it takes 0.07 s and 3.5 MB of memory, or 0.27 s on one core.
 
 - `index FILE MANIFEST [--block-size N]` saves a CRC-64/NVME manifest of the whole file, all at once or
   not at all. Blocks have 65536 bytes by default. For a damaged catalogue, it answers as `verify` does
-  and saves nothing. It won't save over the catalogue.
+  and saves nothing. It won't save over any regular file that begins as a catalogue does, even a damaged
+  one, by any name or link. It then exits with 2, before any verdict on FILE.
 - `locate FILE MANIFEST` takes a manifest of any CRC. It prints `intact` and exits with 0, or prints
   `damaged START..END` for each range, then `surplus N` if there's any, and exits with 1.
 - `repair FILE MANIFEST SPARE` mends the file in place. It reads only the damaged blocks from the
@@ -261,7 +262,8 @@ happen, go to the right file and can be repaired after an interruption.
   meanwhile. A crash in `index` leaves the old manifest or the new one. Their memory and their use of
   all cores were only measured by hand.
 - A manifest from `index` tells generated catalogues apart in just the blocks where they differ, and all
-  64 bits of its check count in the block that holds the catalogue's checksum.
+  64 bits of its check count in the block that holds the catalogue's checksum. `index` doesn't save over
+  a catalogue.
 - `repair` agrees with a plain version that knows the original. With a bad spare, and a kill, a power
   cut or a disk fault at its file operations, it harms no sound block, shortens no file that it leaves
   damaged, and the next run finishes. Once it has said `intact`, a power cut undoes nothing, unless an

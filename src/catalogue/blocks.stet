@@ -9,12 +9,13 @@ import ./stars { Damage }
 // checksum, which would otherwise cancel out some or all of a change to the stars in its block.
 const index_crc = Crc.new(Model { ..any_crc.crc_64_xz, polynomial: 0xad93_d235_94c9_3659 })
 
-pub type Refusal = same_file | bad_manifest(ManifestError)
+pub type Refusal = same_file | over_catalogue | bad_manifest(ManifestError)
 
 pub Refusal is Shown {
   fn text(self) -> LogLine {
     match self {
       :same_file => "the catalogue and its manifest can't be the same file"
+      :over_catalogue => "the manifest can't be saved over a catalogue"
       :bad_manifest(reason) => "the manifest is refused: {system.unquoted_line("{reason}")}"
     }
   }
@@ -25,12 +26,23 @@ pub type Indexing = indexed(Manifest) | damaged(Damage)
 // Saves a manifest of all of a catalogue's bytes, unless it's damaged already.
 pub fn index(path: Path, manifest_path: Path, block_size: BlockSize) -> Indexing {
   if io.is_same_file(path, manifest_path) { fail Refusal.same_file }
+  fail_if_catalogue(manifest_path)
 
   // One check for changes covers both passes, so the manifest is of the bytes that were verified.
   file = io.open(path)
   indexing = file.fail_if_changed(() => verify_and_index(file, block_size))
+
+  // The scan may have been long, so this looks again at what it would replace.
+  fail_if_catalogue(manifest_path)
   if indexing is :indexed(manifest) { io.save(manifest_path, manifest.save()) }
   indexing
+}
+
+fn fail_if_catalogue(path: Path) {
+  // Only a regular file is read, since a pipe or a terminal would wait for input.
+  if io.stat(path)?.kind == :file and stars.has_signature(io.open(path)) {
+    fail Refusal.over_catalogue
+  }
 }
 
 fn verify_and_index(file: io.File, block_size: BlockSize) -> Indexing {

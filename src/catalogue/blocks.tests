@@ -125,3 +125,8 @@ test "index replaces any file, by any name, unless it begins as a catalogue does
     expect io.read("list") == other
   }
 }
+
+test "a manifest can be saved to a device, which isn't read" {
+  Fs.files["/dev/tape"] = save_catalogue("sky", [0; 16])
+  expect index("sky", "/dev/tape", 8) is :indexed(_)
+}

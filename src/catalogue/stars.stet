@@ -91,13 +91,15 @@ pub fn verdict_on(file: io.File) -> Verdict {
 
 // Returns how many stars a file of `size` bytes has, if it's laid out as a catalogue.
 pub fn count_in(file: io.File, size: Size) -> Size {
-  if not (file.read_exact(0, signature.size) is some(start) and start == signature.bytes) {
-    fail Damage.no_signature
-  }
+  if not has_signature(file) { fail Damage.no_signature }
 
   star_bytes = size - signature.size - checksum_size
   if star_bytes < 0 or star_bytes % star_size != 0 { fail Damage.wrong_size }
   star_bytes / star_size
+}
+
+pub fn has_signature(file: io.File) -> Bool {
+  file.read_exact(0, signature.size) is some(start) and start == signature.bytes
 }
 
 pub fn stored_checksum(file: io.File, size: Size) -> u64 {
