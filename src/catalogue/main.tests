@@ -1,6 +1,7 @@
 import any_crc { Crc, Manifest, Model }
 import codec
 import crc
+import io
 import server/scenarios {
   CommandResult, check_all_or_nothing, check_concurrent, main_host, power_loss, read_file_bytes,
   run_command, wait, write_file,
@@ -707,5 +708,47 @@ test "surplus stays until no block is left damaged" with scenarios {
     write_file("spare", sky)
     expect run_repair() == CommandResult { stdout: "copied 65536 bytes\nintact\n" }
     expect contents("sky") == sky
+  })
+}
+
+const set_first_star = "set-star sky list 0 {new_star}"
+
+// Runs a command, and does something else just before its nth file operation, if it has that many.
+fn run_around<T: Owned>(
+  command: Str,
+  operation: Int,
+  other: concurrent fn() -> T,
+) -> (CommandResult, T?) {
+  sim.pause_at_file_operation(operation, 5s, () => run_command(command), _ => other())
+}
+
+fn manifest_inode() -> Int? { main_host().run_function(() => io.stat("list")?.inode) }
+
+// Finds which of a command's file operations replaces the manifest, and puts the files back.
+fn replacing_operation(command: Str) -> Int {
+  (sky, list, start) = (contents("sky"), contents("list"), sim.file_operations())
+  expect run_command(command).exit_code == 0
+  for operation in reverse 1..=sim.file_operations() - start {
+    earlier = manifest_inode()
+    (_, seen) = run_around(command, operation, manifest_inode)
+    write_file("sky", sky)
+    write_file("list", list)
+    if seen == some(earlier) { return operation }
+  }
+
+  panic("the manifest is replaced at once")
+}
+
+test "a correction isn't lost to a command that overlaps it" with scenarios {
+  (held, other, output) = each(
+    (set_first_star, "repair sky list spare", "copied 0 bytes\nintact\n"),
+    ("index sky list", set_first_star, "set star 0, checksum 9fb4aae43c0f0b41\n"),
+  )
+  scenarios.run(main, autostart: false, () => {
+    _ = large_catalogue()
+    (first, second) = run_around(held, replacing_operation(held), () => run_command(other))
+    expect first.exit_code == 0 and second == CommandResult { stdout: output }
+    expect run_command("verify sky").stdout == "intact: 100,003 stars, checksum 9fb4aae43c0f0b41\n"
+    expect run_command("locate sky list").stdout == "intact\n"
   })
 }
