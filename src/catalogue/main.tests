@@ -592,17 +592,6 @@ test "a set-star that's stopped can be repaired, and one that has answered lasts
   })
 }
 
-test "two set-stars at once take turns" with scenarios {
-  other = each(0, 2)
-  scenarios.run(main, autostart: false, () => {
-    _ = small_catalogue()
-    check_concurrent(
-      "set-star sky list 0 {new_star}",
-      "set-star sky list {other} {"5a".repeat(16)}",
-    )
-  })
-}
-
 test "a stopped set-star can be repaired even if the manifest's CRC misses the new star"
     with scenarios {
   // Adding CRC-32's polynomial leaves its checksum as it was. So the manifest misses either the
@@ -750,5 +739,27 @@ test "a correction isn't lost to a command that overlaps it" with scenarios {
     expect first.exit_code == 0 and second == CommandResult { stdout: output }
     expect run_command("verify sky").stdout == "intact: 100,003 stars, checksum 9fb4aae43c0f0b41\n"
     expect run_command("locate sky list").stdout == "intact\n"
+  })
+}
+
+// These are the commands that take turns.
+const writers: List<Text> = [
+  "index sky list --block-size 16",
+  "repair sky list spare",
+  set_first_star,
+]
+
+// Leaves a small catalogue sound, or with work for a repair in a block that no set-star here needs.
+fn catalogue_for_writers(is_damaged: Bool) {
+  _ = small_catalogue()
+  if is_damaged { flip_bits("sky", [35]) }
+}
+
+test "any two commands that write end as if they had run one after the other" with scenarios {
+  others = [0, 2].map(number => "set-star sky list {number} {"5a".repeat(16)}")
+  (first, second, is_damaged) = (each(writers), each(writers + others), each(false, true))
+  scenarios.run(main, autostart: false, () => {
+    catalogue_for_writers(is_damaged)
+    check_concurrent(first, second)
   })
 }
