@@ -25,6 +25,8 @@ None.
 13. A manifest from `index` tells any two different catalogues apart, except by the chance that any
     64-bit check has.
 14. A repair that leaves any block damaged never makes the file shorter.
+15. When `index`, `repair` and `set-star` overlap on one catalogue, the files end as if they had run
+    one after another.
 
 ## Other rules
 - "No allocation while scanning" covers checking bytes and combining checks. A manifest's list of
@@ -76,7 +78,8 @@ None.
 - Rule 12 takes it that a disk only tears a write between sectors, which cuts a star in half at worst.
   If nine or more of its bytes were kept, a star that's chosen to fool CRC-64/XZ could stay part-written.
 - `set-star` reads each block that it writes to in full, however large the manifest's blocks are.
-- Two `set-star`s on one catalogue take turns. The other commands don't wait for one, so a `make`,
-  `index` or `repair` at the same time can leave the catalogue and its manifest out of step.
+- A turn is an flock on the catalogue, so `index`, `repair` and `set-star` exit with 2 on a disk that
+  has no such locks. They wait with no time limit and in no set order, and say so on standard error
+  after ten seconds. A spare has no part in the turn.
 - If `set-star` can't print its line, it exits with 2, though the star is set. The demo's other
   commands may exit with 101 if they can't write their output.

@@ -135,6 +135,11 @@ file cached, it takes 0.07 s and 3.5 MB of memory, or 0.27 s on one core.
     CRC-64/XZ manifest of two blocks in its place, so that `repair` still works. That repair needs
     memory for the whole catalogue. Make your own manifest again afterwards.
 
+`index`, `repair` and `set-star` take turns on a catalogue, so the files end as if they had run one after
+another. Each works from the files as they are when its turn comes, and one that's killed holds up no
+other. `index` only has to be allowed to read the catalogue. Two of those may run side by side, since
+neither changes it. `verify`, `locate` and `make` don't wait.
+
 **If you have a CRC-64/XZ manifest from an earlier `index`, index the catalogue again.** Such a manifest
 still works, and `set-star` keeps its CRC. But that's also the CRC of the catalogue's own checksum, so it
 can't tell two sound catalogues of one size apart if their stars differ only in the last block. It
@@ -267,11 +272,12 @@ happen, go to the right file and can be repaired after an interruption.
 - `repair` agrees with a plain version that knows the original. With a bad spare, and a kill, a power
   cut or a disk fault at its file operations, it harms no sound block, shortens no file that it leaves
   damaged, and the next run finishes. Once it has said `intact`, a power cut undoes nothing, unless an
-  earlier run's sync failed (see NOTES.md). It's also tested against another writer, and against a
-  second `repair`.
+  earlier run's sync failed (see NOTES.md). It's also tested against another writer.
 - `set-star` gives the catalogue and the manifest that going through all of the data would, for
   generated CRCs and block sizes, and reads under a megabyte of a gigabyte. It hides no damage. After a
   kill, a power cut or a disk fault at its file operations, `repair` gives the old catalogue or the new
   one, even for a star that's chosen to fool the manifest's CRC-32. Once it has answered, a power cut
-  undoes nothing. Two at once take turns. A limit on the file's size, or lost output, makes it exit
-  with 2, and can't leave part of a star.
+  undoes nothing. A limit on the file's size, or lost output, makes it exit with 2, and can't leave
+  part of a star.
+- Any two of `index`, `repair` and `set-star` end as if they had run one after the other, at whichever
+  of the first one's file operations the second starts.

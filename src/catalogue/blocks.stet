@@ -25,11 +25,14 @@ pub type Indexing = indexed(Manifest) | damaged(Damage)
 
 // Saves a manifest of all of a catalogue's bytes, unless it's damaged already.
 pub fn index(path: Path, manifest_path: Path, block_size: BlockSize) -> Indexing {
+  // This keeps out the commands that write, until the manifest is saved. A file that's only open
+  // for reading can't have an exclusive lock.
+  file = io.open(path)
+  file.lock(shared: true)
   if io.is_same_file(path, manifest_path) { fail Refusal.same_file }
   fail_if_catalogue(manifest_path)
 
   // One check for changes covers both passes, so the manifest is of the bytes that were verified.
-  file = io.open(path)
   indexing = file.fail_if_changed(() => verify_and_index(file, block_size))
 
   // The scan may have been long, so this looks again at what it would replace.

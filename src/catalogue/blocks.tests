@@ -130,3 +130,10 @@ test "a manifest can be saved to a device, which isn't read" {
   Fs.files["/dev/tape"] = save_catalogue("sky", [0; 16])
   expect index("sky", "/dev/tape", 8) is :indexed(_)
 }
+
+test "a catalogue that may only be read can be indexed" {
+  _ = stars.make("sky", 2, 0)
+  file_details.chmod("sky", 0o444)
+  expect io.open_to_write("sky") fails io.Error { reason: :denied, .. }
+  expect index("sky", "list", 8) is :indexed(_) and locate("sky", "list").is_intact()
+}

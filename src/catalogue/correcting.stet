@@ -59,10 +59,8 @@ pub fn set_star(path: Path, manifest_path: Path, number: Size, star: Star) -> u6
     file_changes.Writer.flush,
   ]
 
-  if io.is_same_file(path, manifest_path) { fail Refusal.same_file }
-
-  // The manifest is read after the wait for a turn, since the run before this one replaces it.
   var target = Target.open_in_turn(path)
+  if io.is_same_file(path, manifest_path) { fail Refusal.same_file }
   manifest = blocks.read_manifest(manifest_path)
   plan = target.file.fail_if_changed(() => make_plan(target.file, manifest, number, star))
 

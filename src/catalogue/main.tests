@@ -4,7 +4,7 @@ import crc
 import io
 import server/scenarios {
   CommandResult, check_all_or_nothing, check_concurrent, main_host, power_loss, read_file_bytes,
-  run_command, wait, write_file,
+  run_command, start_command, wait, write_file,
 }
 import sim
 import /tests/reference
@@ -187,12 +187,7 @@ test "index doesn't save over a catalogue that arrives while it reads" with scen
 
     // This pause comes as the catalogue has been verified, and before its blocks are read.
     write_file("sky", sky)
-    (answer, _) = sim.pause_at_file_operation(
-      verifying,
-      1m,
-      () => run_command("index sky list --block-size 1"),
-      _ => write_file("list", sky),
-    )
+    (answer, _) = run_around("index sky list", verifying, () => write_file("list", sky))
     expect answer == would_replace_catalogue() and contents("list") == sky
   })
 }
@@ -395,12 +390,21 @@ test "however a repair is stopped, the file is only shorter if no block is damag
   })
 }
 
-// Runs a repair, and does something else just before its nth file operation, if it has that many.
-fn repair_around<T: Owned>(operation: Int, other: concurrent fn() -> T) -> (CommandResult, T?) {
-  sim.pause_at_file_operation(operation, 1m, run_repair, _ => {
-    wait(1s)  // This gives any change a modification time of its own.
-    other()
-  })
+// Runs a command, and does something else just before its nth file operation, if it has that many.
+fn run_around<T: Owned>(
+  command: Str,
+  operation: Int,
+  other: concurrent fn() -> T,
+) -> (CommandResult, T?) {
+  sim.pause_at_file_operation(
+    operation,
+    5s,
+    () => run_command(command),
+    _ => {
+      wait(1s)  // This gives any change a modification time of its own.
+      other()
+    },
+  )
 }
 
 test "repair gives no verdict on a file that something else changes" with scenarios {
@@ -413,7 +417,8 @@ test "repair gives no verdict on a file that something else changes" with scenar
       damage_small_catalogue(is_cut: false)
 
       positions: List<Int> = if does_damage { [5] } else { [] }
-      (answer, change) = repair_around(operation, () => flip_bits("sky", positions))
+      (answer, change) =
+        run_around("repair sky list spare", operation, () => flip_bits("sky", positions))
       if answer.exit_code != 0 {
         expect answer == refused("\"sky\": it has changed since it was read")
       }
@@ -431,16 +436,17 @@ test "repair gives no verdict on a file that something else changes" with scenar
   })
 }
 
-test "two repairs at once leave the file mended, though one may give way" with scenarios {
-  (operation, is_cut) = (each(1..=60), each(false, true))
+test "two repairs at once leave the file mended, and only one of them copies" with scenarios {
+  (operation, is_cut) = (each(1..=80), each(false, true))
   scenarios.run(main, autostart: false, () => {
     sky = small_catalogue()
     damage_small_catalogue(is_cut)
-    (first, second) = repair_around(operation, run_repair)
-    if operation == 60 { expect second is none }  // So no operation was left out.
-    expect first.stdout.ends_with("\nintact\n")
-      or first == refused("\"sky\": it has changed since it was read")
-    expect (second else first).exit_code == 0 and contents("sky") == sky
+    (first, second) = run_around("repair sky list spare", operation, run_repair)
+    if operation == 80 { expect second is none }  // So no operation was left out.
+    answers = [first, second else run_repair()]
+    expect answers.has(CommandResult { stdout: "copied 44 bytes\nintact\n" })
+    expect answers.has(CommandResult { stdout: "copied 0 bytes\nintact\n" })
+    expect contents("sky") == sky
   })
 }
 
@@ -702,15 +708,6 @@ test "surplus stays until no block is left damaged" with scenarios {
 
 const set_first_star = "set-star sky list 0 {new_star}"
 
-// Runs a command, and does something else just before its nth file operation, if it has that many.
-fn run_around<T: Owned>(
-  command: Str,
-  operation: Int,
-  other: concurrent fn() -> T,
-) -> (CommandResult, T?) {
-  sim.pause_at_file_operation(operation, 5s, () => run_command(command), _ => other())
-}
-
 fn manifest_inode() -> Int? { main_host().run_function(() => io.stat("list")?.inode) }
 
 // Finds which of a command's file operations replaces the manifest, and puts the files back.
@@ -761,5 +758,52 @@ test "any two commands that write end as if they had run one after the other" wi
   scenarios.run(main, autostart: false, () => {
     catalogue_for_writers(is_damaged)
     check_concurrent(first, second)
+  })
+}
+
+// Starts a command while something else has the catalogue's turn, and acts during that time.
+fn while_waiting(command: Str, meanwhile: fn()) -> CommandResult {
+  holder = main_host().run_function(() => io.lock("sky"))
+  waiter = start_command(command)
+  expect waiter.wait_for_exit(1s) is none
+  meanwhile()
+  _ = take holder
+  exit_code = waiter.wait_for_exit(5s) else panic("its turn never came")
+  CommandResult { exit_code, stdout: waiter.stdout(), stderr: waiter.stderr() }
+}
+
+test "a repair uses the manifest and the spare that are there when its turn comes" with scenarios {
+  scenarios.run(main, autostart: false, () => {
+    _ = small_catalogue()
+    answer = while_waiting("repair sky list spare", () => {
+      expect run_command("make spare --stars 4 --seed 1").exit_code == 0
+      expect run_command("index spare list").exit_code == 0
+    })
+
+    expect answer == CommandResult { stdout: "copied 80 bytes\nintact\n" }
+    expect contents("sky") == contents("spare")
+  })
+}
+
+test "verify, locate and make don't wait for a turn" with scenarios {
+  command = each("verify sky", "locate sky list", "make sky --stars 1")
+  scenarios.run(main, autostart: false, () => {
+    _ = small_catalogue()
+    _holder = main_host().run_function(() => io.lock("sky"))
+    expect start_command(command).wait_for_exit(1s) == 0
+  })
+}
+
+test "a command that's killed holds up no other" with scenarios {
+  command = each(writers)
+  scenarios.run(main, autostart: false, () => {
+    for operation in 1..1000 {
+      catalogue_for_writers(is_damaged: command.starts_with("repair"))
+      (_, kill) = sim.pause_at_file_operation(operation, 5s, () => run_command(command), sim.kill)
+      expect start_command("repair sky list spare").wait_for_exit(1s) == 0
+      if kill is none { return }
+    }
+
+    panic("the command never ended")
   })
 }

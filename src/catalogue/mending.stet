@@ -36,15 +36,16 @@ pub fn repair(path: Path, manifest_path: Path, spare_path: Path) -> Repair {
   claim never uses files except [
     files.read,
     io.open_to_write,
+    io.File.lock,
     io.File.write_at,
     io.File.resize,
     io.File.sync,
   ]
 
+  var target = Target.open_in_turn(path)
   if io.is_same_file(path, manifest_path) { fail Refusal.same_file }
   manifest = blocks.read_manifest(manifest_path)
   spare = io.open(spare_path)
-  var target = Target.open(path)
 
   before = blocks.compare(target.file, manifest)
   unmended = spare.fail_if_changed(() => copy_blocks(edit target, spare, manifest, before.damaged))

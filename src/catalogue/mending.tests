@@ -47,7 +47,7 @@ test "a block may be larger than a batch, or than the file" {
 test "only the damaged blocks are read from the spare" {
   set_up("0123456789", 2, now: "01X3X56789", spare: "0123456789")
   manifest = blocks.read_manifest("list")
-  var target = Target.open("sky")
+  var target = Target.open_in_turn("sky")
   damaged = blocks.compare(target.file, manifest).damaged
   earlier = Disk.read_at.calls.size
   expect copy_blocks(edit target, io.open("spare"), manifest, damaged).is_empty()

@@ -3,12 +3,8 @@ import io
 // A file that's written in place. It keeps track of its own changes, so as to notice anyone else's.
 pub type Target { pub readonly file: io.File, last_seen: io.Stat }
 
-pub fn Target.open(path: Path) -> Target {
-  file = io.open_to_write(path, create: false)
-  Target { last_seen: file.stat(), file }
-}
-
-// Waits until no one else has opened the file this way, and keeps them out until it's dropped.
+// Waits until no other command is writing or indexing the file, and keeps them out until it's
+// dropped. Read the manifest afterwards, since the command before this one may replace it.
 pub fn Target.open_in_turn(path: Path) -> Target {
   file = io.open_to_write(path, create: false)
   file.lock()
