@@ -807,3 +807,44 @@ test "a command that's killed holds up no other" with scenarios {
     panic("the command never ended")
   })
 }
+
+// Renames the catalogue to sky.bak, and puts these bytes under its name, if there are any.
+fn move_aside(replacement: List<u8>?) {
+  main_host().run_function(() => io.rename("sky", "sky.bak"))
+  if replacement is some(bytes) { write_file("sky", bytes) }
+}
+
+fn was_moved() -> CommandResult {
+  refused("the catalogue was moved, removed or replaced meanwhile")
+}
+
+test "set-star changes nothing if the catalogue is moved aside while it waits" with scenarios {
+  scenarios.run(main, autostart: false, () => {
+    (sky, list) = (large_catalogue(), contents("list"))
+    expect while_waiting(set_first_star, () => move_aside(sky)) == was_moved()
+    expect contents("sky") == sky and contents("sky.bak") == sky and contents("list") == list
+  })
+}
+
+test "repair doesn't say intact if a damaged file has taken the name" with scenarios {
+  scenarios.run(main, autostart: false, () => {
+    sky = large_catalogue()
+    flip_bits("sky", [100])
+    damaged = contents("sky")
+    for operation in 1..100 {
+      write_file("sky", damaged)
+      (answer, is_written) = run_around("repair sky list spare", operation, () => {
+        if contents("sky") != sky { return false }
+        move_aside(damaged)
+        true
+      })
+
+      if is_written == true {
+        expect answer == was_moved() and contents("sky") == damaged
+        return
+      }
+    }
+
+    panic("the repair never wrote")
+  })
+}
