@@ -848,3 +848,44 @@ test "repair doesn't say intact if a damaged file has taken the name" with scena
     panic("the repair never wrote")
   })
 }
+
+test "no command answers for a catalogue whose name has come to mean another file, or none"
+    with scenarios {
+  (command, is_damaged, is_replaced) = (each(writers), each(false, true), each(true, false))
+  scenarios.run(main, autostart: false, () => {
+    catalogue_for_writers(is_damaged)
+    (sky, list) = (contents("sky"), contents("list"))
+    replacement = if is_replaced { some(sky) } else { none }
+
+    // The first operation opens the catalogue.
+    for operation in 2..1000 {
+      (answer, move) = run_around(command, operation, () => move_aside(replacement))
+      if move is none { return }
+      expect answer == was_moved() and read_file_bytes("sky") == replacement
+      write_file("sky", sky)
+      write_file("list", list)
+    }
+
+    panic("the command never ended")
+  })
+}
+
+test "a command changes nothing if that happens while it waits or reads" with scenarios {
+  (command, is_waiting, is_replaced) = (each(writers), each(true, false), each(true, false))
+  scenarios.run(main, autostart: false, () => {
+    _ = large_catalogue()
+    if command.starts_with("repair") { flip_bits("sky", [100]) }
+    (sky, list) = (contents("sky"), contents("list"))
+    replacement = if is_replaced { some(sky) } else { none }
+
+    // Each command reads this catalogue in at least 25 pieces before it writes.
+    answer = if is_waiting {
+      while_waiting(command, () => move_aside(replacement))
+    } else {
+      run_around(command, 25, () => move_aside(replacement)).0
+    }
+
+    expect answer == was_moved() and read_file_bytes("sky") == replacement
+    expect contents("sky.bak") == sky and contents("list") == list
+  })
+}
