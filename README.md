@@ -140,6 +140,12 @@ another. Each works from the files as they are when its turn comes, and one that
 other. `index` only has to be allowed to read the catalogue. Two of those may run side by side, since
 neither changes it. `verify`, `locate` and `make` don't wait.
 
+If FILE has come to mean another file, or none, by the time that one of those three would answer, it
+exits with 2 instead. If that happened while it waited for its turn, it changes nothing. If it happened
+later, the file that was moved may have been written to, and the manifest replaced, as after an
+interruption. They look at the name last thing before they answer. So they can still miss a move just
+after that, or one that's undone between two looks. They don't watch the manifest's name or the spare's.
+
 **If you have a CRC-64/XZ manifest from an earlier `index`, index the catalogue again.** Such a manifest
 still works, and `set-star` keeps its CRC. But that's also the CRC of the catalogue's own checksum, so it
 can't tell two sound catalogues of one size apart if their stars differ only in the last block. It
@@ -280,4 +286,5 @@ happen, go to the right file and can be repaired after an interruption.
   undoes nothing. A limit on the file's size, or lost output, makes it exit with 2, and can't leave
   part of a star.
 - Any two of `index`, `repair` and `set-star` end as if they had run one after the other, at whichever
-  of the first one's file operations the second starts.
+  of the first one's file operations the second starts. Each exits with 2 if the catalogue is moved
+  aside between any two of its file operations.

@@ -2,6 +2,7 @@
 import any_crc { BlockSize, Crc, Manifest, ManifestError, Model, Report, manifest_signature }
 import io
 import system
+import ./naming
 import ./shares
 import ./stars { Damage }
 
@@ -35,9 +36,15 @@ pub fn index(path: Path, manifest_path: Path, block_size: BlockSize) -> Indexing
   // One check for changes covers both passes, so the manifest is of the bytes that were verified.
   indexing = file.fail_if_changed(() => verify_and_index(file, block_size))
 
-  // The scan may have been long, so this looks again at what it would replace.
+  // The wait and the scan may have been long, so this looks again at what both names mean.
+  opened = file.stat()
   fail_if_catalogue(manifest_path)
-  if indexing is :indexed(manifest) { io.save(manifest_path, manifest.save()) }
+  _ = naming.stat_unless_moved(path, opened)
+  if indexing is :indexed(manifest) {
+    io.save(manifest_path, manifest.save())
+    _ = naming.stat_unless_moved(path, opened)
+  }
+
   indexing
 }
 

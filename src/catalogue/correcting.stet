@@ -69,6 +69,7 @@ pub fn set_star(path: Path, manifest_path: Path, number: Size, star: Star) -> u6
   file_changes.save_by_writer(manifest_path, pending => {
     pending.add(plan.manifest.save())
     pending.flush()
+    target.fail_if_changed()
     if plan.stand_in is some(stand_in) { io.save(manifest_path, stand_in.save()) }
 
     // The file's end goes first, so that a limit on its size stops the command before the star.
@@ -79,6 +80,7 @@ pub fn set_star(path: Path, manifest_path: Path, number: Size, star: Star) -> u6
     target.fail_if_changed()
   })
 
+  target.fail_if_changed()
   plan.checksum
 }
 

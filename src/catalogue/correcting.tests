@@ -52,8 +52,8 @@ test "the catalogue doesn't change if it's over the limit on a file's size" {
 
 test "nothing is written to a catalogue that something else has changed meanwhile" {
   set_up(2, stars.crc, 8)
-  earlier = io.open("sky").stat()
-  set_up(3, stars.crc, 8)
+  var earlier = io.open("sky").stat()
+  earlier.size -= 16
   Disk.stat_file.answer_next(:ok(earlier))
   expect set_star("sky", "list", 0, new_star) fails io.Error { reason: :changed, .. }
   expect io.read("sky") == io.read("spare") and blocks.locate("sky", "list").is_intact()

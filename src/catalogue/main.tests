@@ -708,6 +708,30 @@ test "surplus stays until no block is left damaged" with scenarios {
 
 const set_first_star = "set-star sky list 0 {new_star}"
 
+test "set-star doesn't start to write once something else has changed the catalogue"
+    with scenarios {
+  scenarios.run(main, autostart: false, () => {
+    (sky, list) = (small_catalogue(), contents("list"))
+    var is_written = List<Bool>()
+    for operation in 1..1000 {
+      write_file("sky", sky)
+      write_file("list", list)
+      (_, had_written) = run_around(set_first_star, operation, () => {
+        now = contents("sky")
+        write_file("sky", now)
+        now != sky
+      })
+
+      if had_written != false { break }
+      is_written.push(contents("sky") != sky)
+    }
+
+    // A change only passes before set-star first looks at the file, or just before its first write.
+    runs = is_written.chunks_by(flag => flag).filter(run => run[0]).map(run => run.size)
+    expect runs[1..] == [1] and is_written.last() == true
+  })
+}
+
 fn manifest_inode() -> Int? { main_host().run_function(() => io.stat("list")?.inode) }
 
 // Finds which of a command's file operations replaces the manifest, and puts the files back.
