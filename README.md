@@ -120,7 +120,8 @@ file cached, it takes 0.07 s and 3.5 MB of memory, or 0.27 s on one core.
   spare, and copies those that are whole and match the manifest. A gap before a copied block holds
   zeros. Once that's on disk, it prints `copied N bytes` and answers as `locate` would. If it's
   interrupted, run it again.
-  - It cuts off surplus only if it leaves no block damaged. Otherwise the surplus stays, and is reported.
+  - It cuts off surplus only if it leaves no block damaged. Otherwise the surplus stays, and is
+    reported as `locate` reports it.
   - It can't tell whose manifest it has been given. If the manifest and the spare are both another
     catalogue's, the file becomes that catalogue.
 - `set-star FILE MANIFEST NUMBER HEX` corrects one star in place. Stars are numbered from 0, and HEX is
@@ -135,10 +136,10 @@ file cached, it takes 0.07 s and 3.5 MB of memory, or 0.27 s on one core.
     CRC-64/XZ manifest of two blocks in its place, so that `repair` still works. That repair needs
     memory for the whole catalogue. Make your own manifest again afterwards.
 
-`index`, `repair` and `set-star` take turns on a catalogue, so the files end as if they had run one after
-another. Each works from the files as they are when its turn comes, and one that's killed holds up no
-other. `index` only has to be allowed to read the catalogue. Two of those may run side by side, since
-neither changes it. `verify`, `locate` and `make` don't wait.
+`index`, `repair` and `set-star` take turns on a catalogue, so the files end as if they had run one
+after another. Each works from the files as they are when its turn comes, and one that's killed holds
+up no other. `index` only has to be allowed to read the catalogue. Two runs of `index` may share a turn,
+since neither changes the catalogue. `verify`, `locate` and `make` don't wait.
 
 If FILE has come to mean another file, or none, by the time that one of those three would answer, it
 exits with 2 instead. If that happened while it waited for its turn, it changes nothing. If it happened
@@ -243,8 +244,8 @@ Of the demo, only these are proved:
 - Given the true old checksum and old bytes, `set-star`'s calculation gives the true new checksum.
   Storing that, and updating each block's checksum in the manifest, are only tested.
 
-For all three, it's only tested that the arguments and files are read correctly, and that the writes
-happen, go to the right file and can be repaired after an interruption.
+For all of these, it's only tested that the arguments and files are read correctly, that the writes
+happen and can be repaired after an interruption, and that writes and syncs go to the right file.
 
 ## What's only tested
 - That definition.stet is what other people mean by a CRC. The package gives 31 published checksums,
