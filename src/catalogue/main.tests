@@ -8,10 +8,15 @@ import server/scenarios {
 }
 import sim
 import /tests/reference
+import ./scenes {
+  contents, damage_small_catalogue, set_star_refuses, flip_bits, large_catalogue, new_star,
+  not_intact, play, refused, run_repair, run_set_star, run_verify_on, saved_catalogue,
+  set_first_star, small_catalogue, was_set,
+}
 
 test "a catalogue ends with the CRC-64 of all that comes before it" with scenarios {
   count = each(0, 1, 1000)
-  scenarios.run(main, autostart: false, () => {
+  play(() => {
     made = run_command("make sky --stars {count}")
     bytes = read_file_bytes("sky") else panic("nothing was saved")
     checksum = crc.crc64(0, bytes[..bytes.size - 8])
@@ -21,28 +26,19 @@ test "a catalogue ends with the CRC-64 of all that comes before it" with scenari
   })
 }
 
-fn saved_catalogue(star_count: Size) -> List<u8> {
-  expect run_command("make sky --stars {star_count}").exit_code == 0
-  read_file_bytes("sky") else panic("nothing was saved")
-}
-
-fn verify(bytes: [u8]) -> CommandResult {
-  write_file("sky", bytes)
-  run_command("verify sky")
-}
-
 test "an untouched catalogue is intact" with scenarios {
   // With no stars, most shares are empty. With 1,001, they're uneven.
   (count, stars) = each((0, "0 stars"), (1, "1 star"), (1001, "1,001 stars"))
-  scenarios.run(main, autostart: false, () => {
+  play(() => {
     bytes = saved_catalogue(count)
     checksum = bytes.load_le64(bytes.size - 8).hex(16)
-    expect verify(bytes) == CommandResult { stdout: "intact: {stars}, checksum {checksum}\n" }
+    expect run_verify_on(bytes)
+      == CommandResult { stdout: "intact: {stars}, checksum {checksum}\n" }
   })
 }
 
 test "a flipped bit is found in any byte" with scenarios {
-  scenarios.run(main, autostart: false, () => {
+  play(() => {
     bytes = saved_catalogue(3)
     for at in 0..bytes.size {
       var damaged = copy bytes
@@ -55,60 +51,34 @@ test "a flipped bit is found in any byte" with scenarios {
         "its checksum is {computed}, but should be {stored}"
       }
 
-      expect verify(damaged) == CommandResult { exit_code: 1, stdout: "DAMAGED: {reason}\n" }
+      expect run_verify_on(damaged) == CommandResult { exit_code: 1, stdout: "DAMAGED: {reason}\n" }
     }
   })
 }
 
 test "a catalogue that's cut short, extended or zeroed is damaged" with scenarios {
-  scenarios.run(main, autostart: false, () => {
+  play(() => {
     bytes = saved_catalogue(2)
-    for size in 0..bytes.size { expect verify(bytes[..size]).exit_code == 1 }
-    expect verify(bytes + [0]).stdout == "DAMAGED: its size doesn't fit a whole number of stars\n"
-    expect verify(bytes + bytes).exit_code == 1
-    expect verify(List<u8>.filled(bytes.size, 0)).exit_code == 1
+    for size in 0..bytes.size { expect run_verify_on(bytes[..size]).exit_code == 1 }
+    expect run_verify_on(bytes + [0]).stdout
+      == "DAMAGED: its size doesn't fit a whole number of stars\n"
+    expect run_verify_on(bytes + bytes).exit_code == 1
+    expect run_verify_on(List<u8>.filled(bytes.size, 0)).exit_code == 1
   })
 }
 
 test "a file that can't be read gets no verdict" with scenarios {
-  scenarios.run(main, autostart: false, () => {
+  play(() => {
     expect run_command("verify sky")
       == CommandResult { exit_code: 2, stderr: "catalogue: \"sky\": no such file or folder\n" }
   })
 }
 
 test "a catalogue is replaced all at once or not at all" with scenarios {
-  scenarios.run(main, autostart: false, () => {
+  play(() => {
     _ = saved_catalogue(2)
     check_all_or_nothing("make sky --stars 3 --seed 1")
   })
-}
-
-fn contents(name: Str) -> List<u8> { read_file_bytes(name) else panic("{name} is missing") }
-
-fn flip_bits(name: Str, positions: [Int]) {
-  var bytes = contents(name)
-  for at in positions { bytes[at] ^= 1 }
-  write_file(name, bytes)
-}
-
-fn refused(message: Str) -> CommandResult {
-  CommandResult { exit_code: 2, stderr: "catalogue: {message}\n" }
-}
-
-// Saves a catalogue of 25 blocks as sky, with its manifest as list and a copy as spare.
-fn large_catalogue() -> List<u8> {
-  expect run_command("make sky --stars 100003 --seed -7").exit_code == 0
-  expect run_command("index sky list") == CommandResult { stdout: "indexed 25 blocks\n" }
-  write_file("spare", contents("sky"))
-  contents("sky")
-}
-
-// Does the same with 64 bytes, in blocks of 10.
-fn small_catalogue() -> List<u8> {
-  write_file("spare", saved_catalogue(3))
-  expect run_command("index sky list --block-size 10").stdout == "indexed 7 blocks\n"
-  contents("sky")
 }
 
 const crc_64_nvme = Model {
@@ -123,7 +93,7 @@ const crc_64_nvme = Model {
 expect reference.bit_at_a_time(crc_64_nvme, "123456789") == 0xae8b_1486_0a79_9888
 
 test "index saves a CRC-64/NVME manifest with blocks of 64 KiB" with scenarios {
-  scenarios.run(main, autostart: false, () => {
+  play(() => {
     sky = large_catalogue()
     expect sky.size == 1_600_064 and contents("list").size == 280
     expect Manifest.load(contents("list")).checksums
@@ -133,7 +103,7 @@ test "index saves a CRC-64/NVME manifest with blocks of 64 KiB" with scenarios {
 
 test "index covers every byte, however the blocks fall among shares and reads" with scenarios {
   block_size = each(7, 1000, 10_001, 262_144, 262_145, 320_016, Int.max_value())
-  scenarios.run(main, autostart: false, () => {
+  play(() => {
     expected = Manifest.of(Crc.new(crc_64_nvme), block_size, saved_catalogue(20_000))
     expect run_command("index sky list --block-size {block_size}")
       == CommandResult { stdout: "indexed {expected.checksums.size} blocks\n" }
@@ -142,7 +112,7 @@ test "index covers every byte, however the blocks fall among shares and reads" w
 }
 
 test "index refuses a bad block size" with scenarios {
-  scenarios.run(main, autostart: false, () => {
+  play(() => {
     _ = saved_catalogue(1)
     for size in ["0", "-1", "4k", "1,000", "1.5", "9223372036854775808"] {
       answer = run_command("index sky list --block-size {size}")
@@ -154,7 +124,7 @@ test "index refuses a bad block size" with scenarios {
 
 test "index doesn't save over the catalogue" with scenarios {
   name = each("sky", "./sky")
-  scenarios.run(main, autostart: false, () => {
+  play(() => {
     sky = large_catalogue()
     expect run_command("index sky {name}")
       == refused("the catalogue and its manifest can't be the same file")
@@ -168,7 +138,7 @@ fn would_replace_catalogue() -> CommandResult {
 
 test "index doesn't save over another catalogue, even if either is damaged" with scenarios {
   (spare_size, is_damaged) = (each(1_600_064, 100), each(false, true))
-  scenarios.run(main, autostart: false, () => {
+  play(() => {
     spare = copy large_catalogue()[..spare_size]
     write_file("spare", spare)
     if is_damaged { flip_bits("sky", [70_000]) }
@@ -178,7 +148,7 @@ test "index doesn't save over another catalogue, even if either is damaged" with
 }
 
 test "index doesn't save over a catalogue that arrives while it reads" with scenarios {
-  scenarios.run(main, autostart: false, () => {
+  play(() => {
     sky = small_catalogue()
     flip_bits("sky", [20])
     start = sim.file_operations()
@@ -193,7 +163,7 @@ test "index doesn't save over a catalogue that arrives while it reads" with scen
 }
 
 test "index saves over a manifest, a damaged one or an empty file" with scenarios {
-  scenarios.run(main, autostart: false, () => {
+  play(() => {
     _ = large_catalogue()
     list = contents("list")
     write_file("damaged", list)
@@ -207,11 +177,11 @@ test "index saves over a manifest, a damaged one or an empty file" with scenario
 }
 
 test "index answers as verify does for a damaged catalogue, and saves nothing" with scenarios {
-  scenarios.run(main, autostart: false, () => {
+  play(() => {
     sky = small_catalogue()
     list = contents("list")
     for damaged in [sky[1..], sky[..63], sky[..48]] {
-      verdict = verify(damaged)
+      verdict = run_verify_on(damaged)
       expect verdict.exit_code == 1 and run_command("index sky list") == verdict
       expect contents("list") == list
     }
@@ -219,16 +189,14 @@ test "index answers as verify does for a damaged catalogue, and saves nothing" w
 }
 
 test "a manifest is replaced all at once or not at all" with scenarios {
-  scenarios.run(main, autostart: false, () => {
+  play(() => {
     _ = small_catalogue()
     check_all_or_nothing("index sky list --block-size 32")
   })
 }
 
-fn not_intact(lines: Str) -> CommandResult { CommandResult { exit_code: 1, stdout: lines } }
-
 test "locate lists the damaged ranges, and index then keeps the manifest" with scenarios {
-  scenarios.run(main, autostart: false, () => {
+  play(() => {
     _ = large_catalogue()
     expect run_command("locate sky list") == CommandResult { stdout: "intact\n" }
     flip_bits("sky", [0, 70_000, 1_600_063])
@@ -242,7 +210,7 @@ test "locate lists the damaged ranges, and index then keeps the manifest" with s
 }
 
 test "locate reports what's missing, and then any surplus" with scenarios {
-  scenarios.run(main, autostart: false, () => {
+  play(() => {
     sky = large_catalogue()
     write_file("sky", sky[..1_000_000])
     expect run_command("locate sky list") == not_intact("damaged 983040..1600064\n")
@@ -256,7 +224,7 @@ test "locate reports what's missing, and then any surplus" with scenarios {
 }
 
 test "locate takes any file, and a manifest of any CRC" with scenarios {
-  scenarios.run(main, autostart: false, () => {
+  play(() => {
     write_file("list", Manifest.of(Crc.new(any_crc.crc_32), 4, "123456789").save())
     write_file("digits", "X2345678X")
     expect run_command("locate digits list") == not_intact("damaged 0..4\ndamaged 8..9\n")
@@ -264,7 +232,7 @@ test "locate takes any file, and a manifest of any CRC" with scenarios {
 }
 
 test "a missing file or a refused manifest gets no verdict" with scenarios {
-  scenarios.run(main, autostart: false, () => {
+  play(() => {
     _ = small_catalogue()
     for command in ["index lost list", "locate lost list", "locate sky lost"] {
       expect run_command(command) == refused("\"lost\": no such file or folder")
@@ -279,10 +247,8 @@ test "a missing file or a refused manifest gets no verdict" with scenarios {
   })
 }
 
-fn run_repair() -> CommandResult { run_command("repair sky list spare") }
-
 test "repair copies just the damaged blocks" with scenarios {
-  scenarios.run(main, autostart: false, () => {
+  play(() => {
     _ = large_catalogue()
     flip_bits("sky", [0, 70_000, 1_600_063])
     flip_bits("spare", [500_000])
@@ -294,7 +260,7 @@ test "repair copies just the damaged blocks" with scenarios {
 }
 
 test "repair leaves a block alone if it's damaged in the spare too" with scenarios {
-  scenarios.run(main, autostart: false, () => {
+  play(() => {
     var expected = large_catalogue()
     flip_bits("sky", [0, 70_000, 1_600_063])
     flip_bits("spare", [65_536])
@@ -306,7 +272,7 @@ test "repair leaves a block alone if it's damaged in the spare too" with scenari
 
 test "repair restores a lost end and cuts off surplus, but only with a true manifest"
     with scenarios {
-  scenarios.run(main, autostart: false, () => {
+  play(() => {
     sky = large_catalogue()
     write_file("sky", sky[..1_000_000])
     expect run_repair() == CommandResult { stdout: "copied 617024 bytes\nintact\n" }
@@ -323,7 +289,7 @@ test "repair restores a lost end and cuts off surplus, but only with a true mani
 }
 
 test "repair changes nothing if a file is missing, or is its own manifest" with scenarios {
-  scenarios.run(main, autostart: false, () => {
+  play(() => {
     sky = small_catalogue() + [0]
     write_file("sky", sky)
     list = contents("list")
@@ -337,15 +303,9 @@ test "repair changes nothing if a file is missing, or is its own manifest" with 
   })
 }
 
-// Leaves only the blocks at 0 and 20 sound, and the file either cut short or too long.
-fn damage_small_catalogue(is_cut: Bool) {
-  flip_bits("sky", [15, 35, 45, 55, 63])
-  write_file("sky", if is_cut { copy contents("sky")[..37] } else { contents("sky") + [1, 2] })
-}
-
 test "a repair that's stopped harms no sound block, and the next finishes the job" with scenarios {
   is_cut = each(false, true)
-  scenarios.run(main, autostart: false, () => {
+  play(() => {
     sky = small_catalogue()
     damage_small_catalogue(is_cut)
     flip_bits("spare", [5, 25, 41])
@@ -362,7 +322,7 @@ test "a repair that's stopped harms no sound block, and the next finishes the jo
 test "once a repair has answered, a power cut undoes nothing, even of an earlier run"
     with scenarios {
   is_cut = each(false, true)
-  scenarios.run(main, autostart: false, () => {
+  play(() => {
     sky = small_catalogue()
     damage_small_catalogue(is_cut)
     if simulate(run_repair).exit_code != 0 {
@@ -378,7 +338,7 @@ test "once a repair has answered, a power cut undoes nothing, even of an earlier
 
 test "however a repair is stopped, the file is only shorter if no block is damaged" with scenarios {
   is_spare_sound = each(true, false)
-  scenarios.run(main, autostart: false, () => {
+  play(() => {
     sky = small_catalogue()
     damage_small_catalogue(is_cut: false)
     if not is_spare_sound { flip_bits("spare", [41]) }
@@ -409,7 +369,7 @@ fn run_around<T: Owned>(
 
 test "repair gives no verdict on a file that something else changes" with scenarios {
   does_damage = each(false, true)
-  scenarios.run(main, autostart: false, () => {
+  play(() => {
     sky = small_catalogue()
     var exit_codes = List<Int>()
     for operation in 1..100 {
@@ -438,7 +398,7 @@ test "repair gives no verdict on a file that something else changes" with scenar
 
 test "two repairs at once leave the file mended, and only one of them copies" with scenarios {
   (operation, is_cut) = (each(1..=80), each(false, true))
-  scenarios.run(main, autostart: false, () => {
+  play(() => {
     sky = small_catalogue()
     damage_small_catalogue(is_cut)
     (first, second) = run_around("repair sky list spare", operation, run_repair)
@@ -450,16 +410,6 @@ test "two repairs at once leave the file mended, and only one of them copies" wi
   })
 }
 
-const new_star = "00112233445566778899aabbccddeeff"
-
-fn set_star(number: Int, hex: Str = new_star) -> CommandResult {
-  run_command("set-star sky list {number} {hex}")
-}
-
-fn was_set(number: Int, checksum: Str) -> CommandResult {
-  CommandResult { stdout: "set star {number}, checksum {checksum}\n" }
-}
-
 // Returns a catalogue with one star replaced, by going through all of it.
 fn corrected(sky: [u8], number: Int, hex: Str = new_star) -> List<u8> {
   star = codec.from_hex(hex) else panic("that isn't hex")
@@ -468,26 +418,26 @@ fn corrected(sky: [u8], number: Int, hex: Str = new_star) -> List<u8> {
 }
 
 test "set-star updates the star, the checksum and the manifest, and can be undone" with scenarios {
-  scenarios.run(main, autostart: false, () => {
+  play(() => {
     (sky, list) = (large_catalogue(), contents("list"))
-    expect set_star(0) == was_set(0, "9fb4aae43c0f0b41")
+    expect run_set_star(0) == was_set(0, "9fb4aae43c0f0b41")
     expect contents("sky") == corrected(sky, 0) and codec.hex(contents("sky")[8..24]) == new_star
     expect run_command("verify sky").stdout == "intact: 100,003 stars, checksum 9fb4aae43c0f0b41\n"
     expect run_command("locate sky list").stdout == "intact\n"
     expect run_command("index sky fresh").exit_code == 0 and contents("list") == contents("fresh")
 
-    expect set_star(0, new_star.upper_ascii()) == was_set(0, "9fb4aae43c0f0b41")
+    expect run_set_star(0, new_star.upper_ascii()) == was_set(0, "9fb4aae43c0f0b41")
     expect contents("sky") == corrected(sky, 0) and contents("list") == contents("fresh")
 
-    expect set_star(0, "8abf5449d8cd5f2026b00000fb21bd4f") == was_set(0, "3eaaa5ee09a5a96f")
+    expect run_set_star(0, "8abf5449d8cd5f2026b00000fb21bd4f") == was_set(0, "3eaaa5ee09a5a96f")
     expect contents("sky") == sky and contents("list") == list
   })
 }
 
 test "a star may lie across two blocks" with scenarios {
-  scenarios.run(main, autostart: false, () => {
+  play(() => {
     _ = large_catalogue()
-    expect set_star(4095) == was_set(4095, "f913520a0dcfeec4")
+    expect run_set_star(4095) == was_set(4095, "f913520a0dcfeec4")
     expect run_command("locate sky list").stdout == "intact\n"
     expect run_command("locate spare list")
       == not_intact("damaged 0..131072\ndamaged 1572864..1600064\n")
@@ -495,83 +445,75 @@ test "a star may lie across two blocks" with scenarios {
 }
 
 test "a star may share its block with the checksum" with scenarios {
-  scenarios.run(main, autostart: false, () => {
+  play(() => {
     _ = large_catalogue()
-    expect set_star(100_002) == was_set(100_002, "ec075e4555a17f36")
+    expect run_set_star(100_002) == was_set(100_002, "ec075e4555a17f36")
     expect run_command("verify sky").stdout == "intact: 100,003 stars, checksum ec075e4555a17f36\n"
     expect run_command("locate sky list").stdout == "intact\n"
   })
 }
 
 test "set-star keeps a manifest's CRC and block size" with scenarios {
-  scenarios.run(main, autostart: false, () => {
+  play(() => {
     expect run_command("make sky --stars 3 --seed 1").exit_code == 0
     write_file("list", Manifest.of(Crc.new(any_crc.crc_32), 20, contents("sky")).save())
-    expect set_star(1) == was_set(1, "efcf7fe714bdc51c")
+    expect run_set_star(1) == was_set(1, "efcf7fe714bdc51c")
     manifest = Manifest.load(contents("list"))
     expect manifest.model == any_crc.crc_32 and manifest.block_size == 20
     expect manifest.checksums == [0x366a_3ce5, 0xd6e5_38f5, 0x9b0d_479c, 0x4996_bd98]
   })
 }
 
-// Runs set-star, and expects it to exit with 2 and leave both files alone.
-fn expect_refusal(operands: Str, reason: Str) {
-  (sky, list) = (contents("sky"), contents("list"))
-  answer = run_command("set-star {operands}")
-  expect answer.exit_code == 2 and answer.stdout == "" and answer.stderr.contains(reason)
-  expect contents("sky") == sky and contents("list") == list
-}
-
 test "set-star changes nothing if an operand is wrong" with scenarios {
-  scenarios.run(main, autostart: false, () => {
+  play(() => {
     _ = large_catalogue()
-    expect_refusal("sky list 100003 {new_star}", "there's no star 100003")
-    expect_refusal("sky list {1 << 56} {new_star}", "there's no star {1 << 56}")
+    set_star_refuses("sky list 100003 {new_star}", "there's no star 100003")
+    set_star_refuses("sky list {1 << 56} {new_star}", "there's no star {1 << 56}")
     for number in ["-1", "1.5", "1,000", "9223372036854775808"] {
-      expect_refusal("sky list {number} {new_star}", "NUMBER")
+      set_star_refuses("sky list {number} {new_star}", "NUMBER")
     }
 
     for ending in ["", "f", "fff", "ffff", "fg", "+f", "é"] {
-      expect_refusal("sky list 0 {new_star[..30]}{ending}", "must be 32 hex digits")
+      set_star_refuses("sky list 0 {new_star[..30]}{ending}", "must be 32 hex digits")
     }
 
-    expect_refusal("sky lost 0 {new_star}", "\"lost\": no such file or folder")
-    expect_refusal("lost list 0 {new_star}", "\"lost\": no such file or folder")
+    set_star_refuses("sky lost 0 {new_star}", "\"lost\": no such file or folder")
+    set_star_refuses("lost list 0 {new_star}", "\"lost\": no such file or folder")
     expect read_file_bytes("lost") is none
-    expect_refusal("sky sky 0 {new_star}", "can't be the same file")
-    expect_refusal("sky ./sky 0 {new_star}", "can't be the same file")
+    set_star_refuses("sky sky 0 {new_star}", "can't be the same file")
+    set_star_refuses("sky ./sky 0 {new_star}", "can't be the same file")
     flip_bits("list", [100])
-    expect_refusal("sky list 0 {new_star}", "the manifest is refused: its own checksum is wrong")
+    set_star_refuses("sky list 0 {new_star}", "the manifest is refused: its own checksum is wrong")
 
     _ = saved_catalogue(0)
     expect run_command("index sky list").exit_code == 0
-    expect_refusal("sky list 0 {new_star}", "there's no star 0")
+    set_star_refuses("sky list 0 {new_star}", "there's no star 0")
   })
 }
 
 test "set-star refuses a file that isn't the manifest's catalogue" with scenarios {
-  scenarios.run(main, autostart: false, () => {
+  play(() => {
     sky = small_catalogue()
     write_file("sky", sky[..63])
-    expect_refusal("sky list 1 {new_star}", "its size doesn't fit a whole number of stars")
+    set_star_refuses("sky list 1 {new_star}", "its size doesn't fit a whole number of stars")
     _ = saved_catalogue(4)
-    expect_refusal("sky list 1 {new_star}", "doesn't have the size that its manifest records")
+    set_star_refuses("sky list 1 {new_star}", "doesn't have the size that its manifest records")
     expect run_command("make sky --stars 3 --seed 1").exit_code == 0
-    expect_refusal("sky list 1 {new_star}", "differs from its manifest in 20..30")
+    set_star_refuses("sky list 1 {new_star}", "differs from its manifest in 20..30")
   })
 }
 
 test "set-star refuses damage in its own blocks, and leaves other damage to repair" with scenarios {
   at = each(0..64)
-  scenarios.run(main, autostart: false, () => {
+  play(() => {
     sky = small_catalogue()
     flip_bits("sky", [at])
     if at < 8 {
-      expect_refusal("sky list 1 {new_star}", "it doesn't begin as a catalogue does")
+      set_star_refuses("sky list 1 {new_star}", "it doesn't begin as a catalogue does")
     } else if 20 <= at < 40 or at >= 50 {
-      expect_refusal("sky list 1 {new_star}", "differs from its manifest in {at / 10 * 10}..")
+      set_star_refuses("sky list 1 {new_star}", "differs from its manifest in {at / 10 * 10}..")
     } else {
-      expect set_star(1).exit_code == 0 and run_command("verify sky").exit_code == 1
+      expect run_set_star(1).exit_code == 0 and run_command("verify sky").exit_code == 1
       expect run_repair() == CommandResult { stdout: "copied 10 bytes\nintact\n" }
       expect contents("sky") == corrected(sky, 1)
     }
@@ -581,12 +523,12 @@ test "set-star refuses damage in its own blocks, and leaves other damage to repa
 test "a set-star that's stopped can be repaired, and one that has answered lasts" with scenarios {
   // Star 31 lies across two of the disk's sectors, so its write can be torn.
   (block_size, model) = (each(100, 512, 65536), each(crc_64_nvme, any_crc.crc_64_xz))
-  scenarios.run(main, autostart: false, () => {
+  play(() => {
     sky = saved_catalogue(70)
     write_file("spare", sky)
     write_file("list", Manifest.of(Crc.new(model), block_size, sky).save())
 
-    if simulate(() => set_star(31)).stdout != "" {
+    if simulate(() => run_set_star(31)).stdout != "" {
       power_loss()
       expect contents("sky") == corrected(sky, 31)
       expect run_command("locate sky list").stdout == "intact\n"
@@ -604,7 +546,7 @@ test "a stopped set-star can be repaired even if the manifest's CRC misses the n
   // whole star, or just the half on one side of a sector's end.
   (missed, noticed) = ("410671db01000000", "0100000000000000")
   difference = each(missed + missed, missed + noticed, noticed + missed)
-  scenarios.run(main, autostart: false, () => {
+  play(() => {
     sky = saved_catalogue(70)
     write_file("spare", sky)
     write_file("list", Manifest.of(Crc.new(any_crc.crc_32), 100, sky).save())
@@ -612,7 +554,7 @@ test "a stopped set-star can be repaired even if the manifest's CRC misses the n
     for k in 0..16 { star[k] ^= sky[504 + k] }
     expected = corrected(sky, 31, codec.hex(star))
 
-    if simulate(() => set_star(31, codec.hex(star))).stdout != "" {
+    if simulate(() => run_set_star(31, codec.hex(star))).stdout != "" {
       power_loss()
       expect contents("sky") == expected
       expect contents("list") == Manifest.of(Crc.new(any_crc.crc_32), 100, expected).save()
@@ -624,9 +566,9 @@ test "a stopped set-star can be repaired even if the manifest's CRC misses the n
 }
 
 test "an old spare doesn't undo a correction in the last block" with scenarios {
-  scenarios.run(main, autostart: false, () => {
+  play(() => {
     _ = large_catalogue()
-    expect set_star(100_002) == was_set(100_002, "ec075e4555a17f36")
+    expect run_set_star(100_002) == was_set(100_002, "ec075e4555a17f36")
     write_file("fresh", contents("sky"))
     expect run_command("locate spare list") == not_intact("damaged 1572864..1600064\n")
 
@@ -642,12 +584,12 @@ test "an old spare doesn't undo a correction in the last block" with scenarios {
 }
 
 test "a catalogue of one block doesn't pass another's manifest" with scenarios {
-  scenarios.run(main, autostart: false, () => {
+  play(() => {
     expect run_command("make sky --stars 4095 --seed 2").exit_code == 0
     expect run_command("make other --stars 4095 --seed 1").exit_code == 0
     expect run_command("index other list").exit_code == 0
     expect run_command("locate sky list") == not_intact("damaged 0..65536\n")
-    expect_refusal("sky list 0 {new_star}", "differs from its manifest in 0..65536")
+    set_star_refuses("sky list 0 {new_star}", "differs from its manifest in 0..65536")
 
     flip_bits("other", [100])
     expect run_command("repair other list sky") == not_intact("copied 0 bytes\ndamaged 0..65536\n")
@@ -655,13 +597,13 @@ test "a catalogue of one block doesn't pass another's manifest" with scenarios {
 }
 
 test "a manifest of CRC-64/XZ still serves, and keeps its CRC" with scenarios {
-  scenarios.run(main, autostart: false, () => {
+  play(() => {
     (sky, xz) = (large_catalogue(), Crc.new(any_crc.crc_64_xz))
     write_file("list", Manifest.of(xz, 65536, sky).save())
     expect run_command("locate sky list") == CommandResult { stdout: "intact\n" }
     flip_bits("sky", [70_000])
     expect run_repair() == CommandResult { stdout: "copied 65536 bytes\nintact\n" }
-    expect set_star(0) == was_set(0, "9fb4aae43c0f0b41")
+    expect run_set_star(0) == was_set(0, "9fb4aae43c0f0b41")
     expect contents("list") == Manifest.of(xz, 65536, corrected(sky, 0)).save()
   })
 }
@@ -671,7 +613,7 @@ test "another catalogue's manifest doesn't get a catalogue cut down" with scenar
     ("--stars 3 --seed 1", "damaged 0..64\nsurplus 1600000\n"),
     ("--stars 50000 --seed -7", "damaged 786432..800016\nsurplus 800048\n"),
   )
-  scenarios.run(main, autostart: false, () => {
+  play(() => {
     sky = large_catalogue()
     expect run_command("make other {options}").exit_code == 0
     expect run_command("index other list").exit_code == 0
@@ -680,7 +622,7 @@ test "another catalogue's manifest doesn't get a catalogue cut down" with scenar
 }
 
 test "another catalogue's manifest doesn't get a damaged one cut down either" with scenarios {
-  scenarios.run(main, autostart: false, () => {
+  play(() => {
     _ = large_catalogue()
     expect run_command("make tiny --stars 3 --seed 1").exit_code == 0
     expect run_command("index tiny list").exit_code == 0
@@ -692,7 +634,7 @@ test "another catalogue's manifest doesn't get a damaged one cut down either" wi
 }
 
 test "surplus stays until no block is left damaged" with scenarios {
-  scenarios.run(main, autostart: false, () => {
+  play(() => {
     sky = large_catalogue()
     write_file("sky", sky + "12345".bytes)
     flip_bits("sky", [70_000])
@@ -706,11 +648,9 @@ test "surplus stays until no block is left damaged" with scenarios {
   })
 }
 
-const set_first_star = "set-star sky list 0 {new_star}"
-
 test "set-star doesn't start to write once something else has changed the catalogue"
     with scenarios {
-  scenarios.run(main, autostart: false, () => {
+  play(() => {
     (sky, list) = (small_catalogue(), contents("list"))
     var is_written = List<Bool>()
     for operation in 1..1000 {
@@ -754,7 +694,7 @@ test "a correction isn't lost to a command that overlaps it" with scenarios {
     (set_first_star, "repair sky list spare", "copied 0 bytes\nintact\n"),
     ("index sky list", set_first_star, "set star 0, checksum 9fb4aae43c0f0b41\n"),
   )
-  scenarios.run(main, autostart: false, () => {
+  play(() => {
     _ = large_catalogue()
     (first, second) = run_around(held, replacing_operation(held), () => run_command(other))
     expect first.exit_code == 0 and second == CommandResult { stdout: output }
@@ -779,7 +719,7 @@ fn catalogue_for_writers(is_damaged: Bool) {
 test "any two commands that write end as if they had run one after the other" with scenarios {
   others = [0, 2].map(number => "set-star sky list {number} {"5a".repeat(16)}")
   (first, second, is_damaged) = (each(writers), each(writers + others), each(false, true))
-  scenarios.run(main, autostart: false, () => {
+  play(() => {
     catalogue_for_writers(is_damaged)
     check_concurrent(first, second)
   })
@@ -797,7 +737,7 @@ fn while_waiting(command: Str, meanwhile: fn()) -> CommandResult {
 }
 
 test "a repair uses the manifest and the spare that are there when its turn comes" with scenarios {
-  scenarios.run(main, autostart: false, () => {
+  play(() => {
     _ = small_catalogue()
     answer = while_waiting("repair sky list spare", () => {
       expect run_command("make spare --stars 4 --seed 1").exit_code == 0
@@ -811,7 +751,7 @@ test "a repair uses the manifest and the spare that are there when its turn come
 
 test "verify, locate and make don't wait for a turn" with scenarios {
   command = each("verify sky", "locate sky list", "make sky --stars 1")
-  scenarios.run(main, autostart: false, () => {
+  play(() => {
     _ = small_catalogue()
     _holder = main_host().run_function(() => io.lock("sky"))
     expect start_command(command).wait_for_exit(1s) == 0
@@ -820,7 +760,7 @@ test "verify, locate and make don't wait for a turn" with scenarios {
 
 test "a command that's killed holds up no other" with scenarios {
   command = each(writers)
-  scenarios.run(main, autostart: false, () => {
+  play(() => {
     for operation in 1..1000 {
       catalogue_for_writers(is_damaged: command.starts_with("repair"))
       (_, kill) = sim.pause_at_file_operation(operation, 5s, () => run_command(command), sim.kill)
@@ -843,7 +783,7 @@ fn was_moved() -> CommandResult {
 }
 
 test "set-star changes nothing if the catalogue is moved aside while it waits" with scenarios {
-  scenarios.run(main, autostart: false, () => {
+  play(() => {
     (sky, list) = (large_catalogue(), contents("list"))
     expect while_waiting(set_first_star, () => move_aside(sky)) == was_moved()
     expect contents("sky") == sky and contents("sky.bak") == sky and contents("list") == list
@@ -851,7 +791,7 @@ test "set-star changes nothing if the catalogue is moved aside while it waits" w
 }
 
 test "repair doesn't say intact if a damaged file has taken the name" with scenarios {
-  scenarios.run(main, autostart: false, () => {
+  play(() => {
     sky = large_catalogue()
     flip_bits("sky", [100])
     damaged = contents("sky")
@@ -876,7 +816,7 @@ test "repair doesn't say intact if a damaged file has taken the name" with scena
 test "no command answers for a catalogue whose name has come to mean another file, or none"
     with scenarios {
   (command, is_damaged, is_replaced) = (each(writers), each(false, true), each(true, false))
-  scenarios.run(main, autostart: false, () => {
+  play(() => {
     catalogue_for_writers(is_damaged)
     (sky, list) = (contents("sky"), contents("list"))
     replacement = if is_replaced { some(sky) } else { none }
@@ -896,7 +836,7 @@ test "no command answers for a catalogue whose name has come to mean another fil
 
 test "a command changes nothing if that happens while it waits or reads" with scenarios {
   (command, is_waiting, is_replaced) = (each(writers), each(true, false), each(true, false))
-  scenarios.run(main, autostart: false, () => {
+  play(() => {
     _ = large_catalogue()
     if command.starts_with("repair") { flip_bits("sky", [100]) }
     (sky, list) = (contents("sky"), contents("list"))
