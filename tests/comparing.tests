@@ -1,10 +1,6 @@
-import any_crc { ByteRange, Comparer, Crc, Manifest, Report }
-import ./models { AnyModel, SmallBlockSize, digits_manifest, xmodem }
+import any_crc { Comparer, Crc, Manifest, Report }
+import ./models { AnyModel, SmallBlockSize, digits_manifest, report_of, xmodem }
 import ./reference { byte_by_byte_report }
-
-fn report(damaged: [(Size, Size)], surplus: Size = 0) -> Report {
-  Report { damaged: damaged.map(((start, end)) => ByteRange { start, end }), surplus }
-}
 
 // Feeds in pieces of these sizes, and then the rest.
 fn compare_pieces(manifest: Manifest, bytes: [u8], sizes: [Int]) -> Report {
@@ -27,20 +23,20 @@ fn expect_report(manifest: Manifest, bytes: [u8], expected: Report) {
 }
 
 test "damaged blocks are reported in order, and joined where they touch" {
-  expect_report(digits_manifest(), "123456789", report([]))
-  expect_report(digits_manifest(), "X2345678X", report([(0, 4), (8, 9)]))
-  expect_report(digits_manifest(), "123XX6789", report([(0, 8)]))
+  expect_report(digits_manifest(), "123456789", report_of([]))
+  expect_report(digits_manifest(), "X2345678X", report_of([(0, 4), (8, 9)]))
+  expect_report(digits_manifest(), "123XX6789", report_of([(0, 8)]))
 }
 
 test "a block is damaged if any of it is missing" {
-  expect_report(digits_manifest(), "123456", report([(4, 9)]))
-  expect_report(digits_manifest(), "", report([(0, 9)]))
+  expect_report(digits_manifest(), "123456", report_of([(4, 9)]))
+  expect_report(digits_manifest(), "", report_of([(0, 9)]))
 }
 
 test "surplus is counted, and damages no block" {
-  expect_report(digits_manifest(), "123456789AB", report([], surplus: 2))
-  expect_report(digits_manifest(), "1234X6789AB", report([(4, 8)], surplus: 2))
-  expect_report(Manifest.of(Crc.new(xmodem), 4, []), "AB", report([], surplus: 2))
+  expect_report(digits_manifest(), "123456789AB", report_of([], surplus: 2))
+  expect_report(digits_manifest(), "1234X6789AB", report_of([(4, 8)], surplus: 2))
+  expect_report(Manifest.of(Crc.new(xmodem), 4, []), "AB", report_of([], surplus: 2))
 }
 
 test "data is intact only with no range and no surplus" {
@@ -52,14 +48,14 @@ test "a short block is damaged even if its checksum is right" {
   zeros = [u8(0); 11]
   manifest = Manifest.of(Crc.new(xmodem), 4, zeros[..10])
   expect manifest.checksums == [0, 0, 0]
-  expect_report(manifest, zeros[..9], report([(8, 10)]))
-  expect_report(manifest, zeros[..5], report([(4, 10)]))
-  expect_report(manifest, zeros, report([], surplus: 1))
+  expect_report(manifest, zeros[..9], report_of([(8, 10)]))
+  expect_report(manifest, zeros[..5], report_of([(4, 10)]))
+  expect_report(manifest, zeros, report_of([], surplus: 1))
 }
 
 test "a block whose checksum isn't given counts as missing" {
   manifest = digits_manifest()
-  expect manifest.compare_checksums(manifest.checksums[..1], 9) == report([(4, 9)])
+  expect manifest.compare_checksums(manifest.checksums[..1], 9) == report_of([(4, 9)])
 }
 
 test "a report equals the byte-by-byte one, however the data is fed in" (

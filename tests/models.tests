@@ -1,5 +1,5 @@
-// The CRCs and manifests that tests are run on.
-import any_crc { Crc, Manifest, Model }
+// The CRCs and manifests that tests are run on, and the reports that they expect.
+import any_crc { ByteRange, Crc, Manifest, Model, Report }
 import random
 
 pub type Width = Int where 1 <= it <= 64
@@ -53,3 +53,8 @@ pub const xmodem: Model = Model {
 pub type SmallBlockSize = Int where 1 <= it <= 12
 
 pub fn digits_manifest() -> Manifest { Manifest.of(Crc.new(any_crc.crc_32), 4, "123456789") }
+
+// Each damaged range is given by its start and end.
+pub fn report_of(damaged: [(Size, Size)], surplus: Size = 0) -> Report {
+  Report { damaged: damaged.map(((start, end)) => ByteRange { start, end }), surplus }
+}

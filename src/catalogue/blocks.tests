@@ -1,5 +1,6 @@
 import file_details
 import system { FakeDisk }
+import ./samples { AnyBlockSize, StarNumber, corrected, sealed }
 
 with Fs, Disk, FileInfo, FileControl = FakeDisk.new()
 
@@ -46,25 +47,16 @@ test "a failing disk never brings the wrong report" {
   })
 }
 
-// Saves the catalogue that has these stars, and returns its bytes.
-fn save_catalogue(path: Path, star_bytes: [u8]) -> List<u8> {
-  var bytes = concat(["STARCAT1", star_bytes])
-  bytes.put_le64(stars.crc.checksum(bytes))
-  io.save(path, bytes)
-  bytes
-}
-
-type StarNumber = Int where 0 <= it < 3
-type AnyBlockSize = Int where 1 <= it <= 70
-
 test "another catalogue fails the manifest in just the blocks where its bytes differ" (
   star_bytes: [u8; 48],
   changes: List<(StarNumber, [u8; 16])>,
   block_size: AnyBlockSize,
 ) {
-  var changed = star_bytes
-  for (number, star) in changes { changed[16 * number..16 * number + 16].copy_from(star) }
-  (sky, other) = (save_catalogue("sky", star_bytes), save_catalogue("other", changed))
+  sky = sealed(star_bytes)
+  var other = copy sky
+  for (number, star) in changes { other = corrected(other, number, star) }
+  io.save("sky", sky)
+  io.save("other", other)
 
   _ = index("sky", "list", block_size)
   damaged = locate("other", "list").damaged
@@ -77,7 +69,7 @@ test "another catalogue fails the manifest in just the blocks where its bytes di
 
 // Returns the checksum that `index` records for a catalogue of one star, which is one block.
 fn indexed_checksum(star: [u8]) -> u64 {
-  _ = save_catalogue("sky", star)
+  io.save("sky", sealed(star))
   _ = index("sky", "list", 65536)
   read_manifest("list").checksums[0]
 }
@@ -105,9 +97,8 @@ test "index replaces any file, by any name, unless it begins as a catalogue does
   signature_size: SignatureSize,
   rest: List<u8>,
 ) {
-  sky = save_catalogue("sky", [0; 16])
-  is_sound = each(true, false)
-  if not is_sound { io.save("sky", sky[..31]) }
+  (sky, is_sound) = (sealed([0; 16]), each(true, false))
+  io.save("sky", if is_sound { sky[..] } else { sky[..31] })
 
   other = concat(["STARCAT1".bytes[..signature_size], rest])
   io.save("other", other)
@@ -127,7 +118,8 @@ test "index replaces any file, by any name, unless it begins as a catalogue does
 }
 
 test "a manifest can be saved to a device, which isn't read" {
-  Fs.files["/dev/tape"] = save_catalogue("sky", [0; 16])
+  io.save("sky", sealed([0; 16]))
+  Fs.files["/dev/tape"] = sealed([0; 16])
   expect index("sky", "/dev/tape", 8) is :indexed(_)
 }
 

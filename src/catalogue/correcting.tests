@@ -2,6 +2,7 @@ import file_details
 import system { FakeDisk }
 import /tests/models { AnyModel }
 import ./mending
+import ./samples { AnyBlockSize, StarNumber, corrected }
 
 with Fs, Disk, FileInfo, FileControl = FakeDisk.new()
 
@@ -59,9 +60,6 @@ test "nothing is written to a catalogue that something else has changed meanwhil
   expect io.read("sky") == io.read("spare") and blocks.locate("sky", "list").is_intact()
 }
 
-type StarNumber = Int where 0 <= it < 3
-type AnyBlockSize = Int where 1 <= it <= 70
-
 test "with any manifest, a failure at any change to the disk can be repaired" (
   model: AnyModel,
   block_size: AnyBlockSize,
@@ -71,9 +69,7 @@ test "with any manifest, a failure at any change to the disk can be repaired" (
   crc = model.crc()
   set_up(3, crc, block_size)
   original = io.read("sky")
-  var expected = copy original
-  expected[8 + 16 * number..24 + 16 * number].copy_from(bytes)
-  expected.store_le64(56, stars.crc.checksum(expected[..56]))
+  expected = corrected(original, number, bytes)
 
   for changes_made in 0..100 {
     set_up(3, crc, block_size)

@@ -8,10 +8,11 @@ import server/scenarios {
 }
 import sim
 import /tests/reference
+import ./samples { corrected, crc_64_nvme, new_star, new_star_bytes }
 import ./scenes {
-  contents, damage_small_catalogue, set_star_refuses, flip_bits, large_catalogue, new_star,
-  not_intact, play, refused, run_repair, run_set_star, run_verify_on, saved_catalogue,
-  set_first_star, small_catalogue, was_set,
+  contents, damage_small_catalogue, set_star_refuses, flip_bits, large_catalogue, not_intact, play,
+  refused, run_repair, run_set_star, run_verify_on, saved_catalogue, set_first_star,
+  small_catalogue, was_set,
 }
 
 test "a catalogue ends with the CRC-64 of all that comes before it" with scenarios {
@@ -80,17 +81,6 @@ test "a catalogue is replaced all at once or not at all" with scenarios {
     check_all_or_nothing("make sky --stars 3 --seed 1")
   })
 }
-
-const crc_64_nvme = Model {
-  width: 64,
-  polynomial: 0xad93_d235_94c9_3659,
-  initial: 0xffff_ffff_ffff_ffff,
-  reflect_input: true,
-  reflect_output: true,
-  final_mask: 0xffff_ffff_ffff_ffff,
-}
-
-expect reference.bit_at_a_time(crc_64_nvme, "123456789") == 0xae8b_1486_0a79_9888
 
 test "index saves a CRC-64/NVME manifest with blocks of 64 KiB" with scenarios {
   play(() => {
@@ -410,24 +400,19 @@ test "two repairs at once leave the file mended, and only one of them copies" wi
   })
 }
 
-// Returns a catalogue with one star replaced, by going through all of it.
-fn corrected(sky: [u8], number: Int, hex: Str = new_star) -> List<u8> {
-  star = codec.from_hex(hex) else panic("that isn't hex")
-  checked = concat([sky[..8 + 16 * number], star, sky[24 + 16 * number..sky.size - 8]])
-  concat([checked, crc.crc64(0, checked).le_bytes()])
-}
-
 test "set-star updates the star, the checksum and the manifest, and can be undone" with scenarios {
   play(() => {
     (sky, list) = (large_catalogue(), contents("list"))
     expect run_set_star(0) == was_set(0, "9fb4aae43c0f0b41")
-    expect contents("sky") == corrected(sky, 0) and codec.hex(contents("sky")[8..24]) == new_star
+    expect contents("sky") == corrected(sky, 0, new_star_bytes)
+      and codec.hex(contents("sky")[8..24]) == new_star
     expect run_command("verify sky").stdout == "intact: 100,003 stars, checksum 9fb4aae43c0f0b41\n"
     expect run_command("locate sky list").stdout == "intact\n"
     expect run_command("index sky fresh").exit_code == 0 and contents("list") == contents("fresh")
 
     expect run_set_star(0, new_star.upper_ascii()) == was_set(0, "9fb4aae43c0f0b41")
-    expect contents("sky") == corrected(sky, 0) and contents("list") == contents("fresh")
+    expect contents("sky") == corrected(sky, 0, new_star_bytes)
+      and contents("list") == contents("fresh")
 
     expect run_set_star(0, "8abf5449d8cd5f2026b00000fb21bd4f") == was_set(0, "3eaaa5ee09a5a96f")
     expect contents("sky") == sky and contents("list") == list
@@ -515,7 +500,7 @@ test "set-star refuses damage in its own blocks, and leaves other damage to repa
     } else {
       expect run_set_star(1).exit_code == 0 and run_command("verify sky").exit_code == 1
       expect run_repair() == CommandResult { stdout: "copied 10 bytes\nintact\n" }
-      expect contents("sky") == corrected(sky, 1)
+      expect contents("sky") == corrected(sky, 1, new_star_bytes)
     }
   })
 }
@@ -530,12 +515,12 @@ test "a set-star that's stopped can be repaired, and one that has answered lasts
 
     if simulate(() => run_set_star(31)).stdout != "" {
       power_loss()
-      expect contents("sky") == corrected(sky, 31)
+      expect contents("sky") == corrected(sky, 31, new_star_bytes)
       expect run_command("locate sky list").stdout == "intact\n"
     }
 
     expect run_repair().stdout.ends_with("\nintact\n")
-    expect contents("sky") == sky or contents("sky") == corrected(sky, 31)
+    expect contents("sky") == sky or contents("sky") == corrected(sky, 31, new_star_bytes)
     expect Manifest.load(contents("list")).block_size == block_size
   })
 }
@@ -552,7 +537,7 @@ test "a stopped set-star can be repaired even if the manifest's CRC misses the n
     write_file("list", Manifest.of(Crc.new(any_crc.crc_32), 100, sky).save())
     var star = codec.from_hex(difference) else panic("that isn't hex")
     for k in 0..16 { star[k] ^= sky[504 + k] }
-    expected = corrected(sky, 31, codec.hex(star))
+    expected = corrected(sky, 31, star)
 
     if simulate(() => run_set_star(31, codec.hex(star))).stdout != "" {
       power_loss()
@@ -604,7 +589,7 @@ test "a manifest of CRC-64/XZ still serves, and keeps its CRC" with scenarios {
     flip_bits("sky", [70_000])
     expect run_repair() == CommandResult { stdout: "copied 65536 bytes\nintact\n" }
     expect run_set_star(0) == was_set(0, "9fb4aae43c0f0b41")
-    expect contents("list") == Manifest.of(xz, 65536, corrected(sky, 0)).save()
+    expect contents("list") == Manifest.of(xz, 65536, corrected(sky, 0, new_star_bytes)).save()
   })
 }
 

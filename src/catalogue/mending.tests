@@ -1,4 +1,5 @@
 import system { FakeDisk }
+import /tests/models { report_of }
 
 with Fs, Disk, FileInfo, FileControl = FakeDisk.new()
 
@@ -8,14 +9,9 @@ fn set_up(original: [u8], block_size: Int, now: [u8], spare: [u8]) {
   io.save("spare", spare)
 }
 
-fn outcome(copied: Size, damaged: [(Size, Size)], surplus: Size = 0) -> Repair {
-  ranges = damaged.map(((start, end)) => ByteRange { start, end })
-  Repair { copied, report: Report { damaged: ranges, surplus } }
-}
-
 test "a gap before a copied block holds zeros, which may be right" {
   set_up("1234\0\0\0\09", 4, now: "12", spare: "XXXXXXXX9")
-  expect repair("sky", "list", "spare") == outcome(1, [(0, 4)])
+  expect repair("sky", "list", "spare") == Repair { copied: 1, report: report_of([(0, 4)]) }
   expect io.read("sky") == "12\0\0\0\0\0\09".bytes
 }
 
@@ -23,24 +19,25 @@ test "a block that's cut short in the spare isn't copied, even if its checksum i
   set_up([], 4, now: "XXXXXXXXXX", spare: [0; 7])
   zeros_give_zero = Crc.new(any_crc.Model { ..any_crc.crc_32, initial: 0, final_mask: 0 })
   io.save("list", Manifest.of(zeros_give_zero, 4, [0; 10]).save())
-  expect repair("sky", "list", "spare") == outcome(4, [(4, 10)])
+  expect repair("sky", "list", "spare") == Repair { copied: 4, report: report_of([(4, 10)]) }
   expect io.read("sky") == "\0\0\0\0XXXXXX".bytes
 }
 
 test "a file that's its own spare only loses its surplus, and only if it's otherwise sound" {
   set_up("123456789", 4, now: "1234X6789AB", spare: "")
-  expect repair("sky", "list", "sky") == outcome(0, [(4, 8)], surplus: 2)
+  expect repair("sky", "list", "sky")
+    == Repair { copied: 0, report: report_of([(4, 8)], surplus: 2) }
   expect io.read("sky") == "1234X6789AB".bytes
 
   io.save("sky", "123456789AB")
-  expect repair("sky", "list", "sky") == outcome(0, [])
+  expect repair("sky", "list", "sky") == Repair { copied: 0, report: report_of([]) }
   expect io.read("sky") == "123456789".bytes
 }
 
 test "a block may be larger than a batch, or than the file" {
   original = List.filled_by(2 * batch_size + 5, at => u8(at % 251))
   set_up(original, each(batch_size - 1, batch_size + 1, Int.max_value()), now: [], spare: original)
-  expect repair("sky", "list", "spare") == outcome(original.size, [])
+  expect repair("sky", "list", "spare") == Repair { copied: original.size, report: report_of([]) }
   expect io.read("sky") == original
 }
 
@@ -94,9 +91,9 @@ test "a repair equals one that knows the original" (
 }
 
 test "damage is new unless it's within a range that was left unmended" {
-  unmended = outcome(0, [(4, 12), (16, 20)]).report
-  expect not has_new_damage(outcome(0, [each((4, 8), (8, 12), (4, 12)), (16, 20)]).report, unmended)
-  expect has_new_damage(outcome(0, [each((0, 8), (8, 16), (4, 20), (20, 24))]).report, unmended)
-  expect has_new_damage(Report { damaged: [], surplus: 1 }, unmended)
-  expect not has_new_damage(Report { damaged: [], surplus: 1 }, Report { ..unmended, surplus: 1 })
+  unmended = report_of([(4, 12), (16, 20)])
+  expect not has_new_damage(report_of([each((4, 8), (8, 12), (4, 12)), (16, 20)]), unmended)
+  expect has_new_damage(report_of([each((0, 8), (8, 16), (4, 20), (20, 24))]), unmended)
+  expect has_new_damage(report_of([], surplus: 1), unmended)
+  expect not has_new_damage(report_of([], surplus: 1), Report { ..unmended, surplus: 1 })
 }

@@ -2,6 +2,7 @@
 // catalogue is named sky, its manifest list, and its copy spare.
 import server/scenarios { CommandResult, read_file_bytes, run_command, write_file }
 import ./main
+import ./samples { new_star }
 
 pub fn play(scene: fn()) { scenarios.run(main.main, autostart: false, scene) }
 
@@ -49,8 +50,6 @@ pub fn run_verify_on(bytes: [u8]) -> CommandResult {
 }
 
 pub fn run_repair() -> CommandResult { run_command("repair sky list spare") }
-
-pub const new_star = "00112233445566778899aabbccddeeff"
 
 pub const set_first_star = "set-star sky list 0 {new_star}"
 
