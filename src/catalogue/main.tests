@@ -10,9 +10,9 @@ import sim
 import /tests/reference
 import ./samples { corrected, crc_64_nvme, new_star, new_star_bytes }
 import ./scenes {
-  contents, damage_small_catalogue, set_star_refuses, flip_bits, large_catalogue, not_intact, play,
-  refused, run_repair, run_set_star, run_verify_on, saved_catalogue, set_first_star,
-  small_catalogue, was_set,
+  at_each_operation, run_around, contents, damage_small_catalogue, set_star_refuses, flip_bits,
+  large_catalogue, not_intact, play, refused, run_repair, run_set_star, run_verify_on,
+  saved_catalogue, set_first_star, small_catalogue, was_set,
 }
 
 test "a catalogue ends with the CRC-64 of all that comes before it" with scenarios {
@@ -147,7 +147,7 @@ test "index doesn't save over a catalogue that arrives while it reads" with scen
 
     // This pause comes as the catalogue has been verified, and before its blocks are read.
     write_file("sky", sky)
-    (answer, _) = run_around("index sky list", verifying, () => write_file("list", sky))
+    (answer, _) = run_around("index sky list", verifying, _ => write_file("list", sky))
     expect answer == would_replace_catalogue() and contents("list") == sky
   })
 }
@@ -340,42 +340,21 @@ test "however a repair is stopped, the file is only shorter if no block is damag
   })
 }
 
-// Runs a command, and does something else just before its nth file operation, if it has that many.
-fn run_around<T: Owned>(
-  command: Str,
-  operation: Int,
-  other: concurrent fn() -> T,
-) -> (CommandResult, T?) {
-  sim.pause_at_file_operation(
-    operation,
-    5s,
-    () => run_command(command),
-    _ => {
-      wait(1s)  // This gives any change a modification time of its own.
-      other()
-    },
-  )
-}
-
 test "repair gives no verdict on a file that something else changes" with scenarios {
   does_damage = each(false, true)
   play(() => {
-    sky = small_catalogue()
-    var exit_codes = List<Int>()
-    for operation in 1..100 {
-      write_file("sky", sky)
-      damage_small_catalogue(is_cut: false)
-
-      positions: List<Int> = if does_damage { [5] } else { [] }
-      (answer, change) =
-        run_around("repair sky list spare", operation, () => flip_bits("sky", positions))
-      if answer.exit_code != 0 {
-        expect answer == refused("\"sky\": it has changed since it was read")
-      }
-
-      exit_codes.push(answer.exit_code)
-      if change is none { break }
-    }
+    _ = small_catalogue()
+    damage_small_catalogue(is_cut: false)
+    positions: List<Int> = if does_damage { [5] } else { [] }
+    exit_codes = at_each_operation(
+      "repair sky list spare",
+      meanwhile: _ => flip_bits("sky", positions),
+      check: (answer, _) => {
+        expect answer.exit_code == 0
+          or answer == refused("\"sky\": it has changed since it was read")
+        answer.exit_code
+      },
+    )
 
     // A change only passes before the repair first looks at the file, or once it has ended. But one
     // that does no damage is also hidden by the repair's two writes and its cut, if it comes just
@@ -387,16 +366,20 @@ test "repair gives no verdict on a file that something else changes" with scenar
 }
 
 test "two repairs at once leave the file mended, and only one of them copies" with scenarios {
-  (operation, is_cut) = (each(1..=80), each(false, true))
+  is_cut = each(false, true)
   play(() => {
     sky = small_catalogue()
     damage_small_catalogue(is_cut)
-    (first, second) = run_around("repair sky list spare", operation, run_repair)
-    if operation == 80 { expect second is none }  // So no operation was left out.
-    answers = [first, second else run_repair()]
-    expect answers.has(CommandResult { stdout: "copied 44 bytes\nintact\n" })
-    expect answers.has(CommandResult { stdout: "copied 0 bytes\nintact\n" })
-    expect contents("sky") == sky
+    _ = at_each_operation(
+      "repair sky list spare",
+      meanwhile: _ => run_repair(),
+      check: (first, second) => {
+        answers = [first, second else run_repair()]
+        expect answers.has(CommandResult { stdout: "copied 44 bytes\nintact\n" })
+        expect answers.has(CommandResult { stdout: "copied 0 bytes\nintact\n" })
+        expect contents("sky") == sky
+      },
+    )
   })
 }
 
@@ -636,22 +619,19 @@ test "surplus stays until no block is left damaged" with scenarios {
 test "set-star doesn't start to write once something else has changed the catalogue"
     with scenarios {
   play(() => {
-    (sky, list) = (small_catalogue(), contents("list"))
-    var is_written = List<Bool>()
-    for operation in 1..1000 {
-      write_file("sky", sky)
-      write_file("list", list)
-      (_, had_written) = run_around(set_first_star, operation, () => {
+    sky = small_catalogue()
+    outcomes = at_each_operation(
+      set_first_star,
+      meanwhile: _ => {
         now = contents("sky")
         write_file("sky", now)
-        now != sky
-      })
-
-      if had_written != false { break }
-      is_written.push(contents("sky") != sky)
-    }
+        now == sky
+      },
+      check: (_, was_unwritten) => (was_unwritten == true, contents("sky") != sky),
+    )
 
     // A change only passes before set-star first looks at the file, or just before its first write.
+    is_written = outcomes.filter(((was_unwritten, _)) => was_unwritten).map(outcome => outcome.1)
     runs = is_written.chunks_by(flag => flag).filter(run => run[0]).map(run => run.size)
     expect runs[1..] == [1] and is_written.last() == true
   })
@@ -659,29 +639,27 @@ test "set-star doesn't start to write once something else has changed the catalo
 
 fn manifest_inode() -> Int? { main_host().run_function(() => io.stat("list")?.inode) }
 
-// Finds which of a command's file operations replaces the manifest, and puts the files back.
+// Finds which of a command's file operations replaces the manifest.
 fn replacing_operation(command: Str) -> Int {
-  (sky, list, start) = (contents("sky"), contents("list"), sim.file_operations())
-  expect run_command(command).exit_code == 0
-  for operation in reverse 1..=sim.file_operations() - start {
-    earlier = manifest_inode()
-    (_, seen) = run_around(command, operation, manifest_inode)
-    write_file("sky", sky)
-    write_file("list", list)
-    if seen == some(earlier) { return operation }
-  }
+  is_replaced = at_each_operation(
+    command,
+    meanwhile: _ => manifest_inode(),
+    check: (_, seen) => seen == some(manifest_inode()),
+  )
 
-  panic("the manifest is replaced at once")
+  // Operations are numbered from 1, so this is the one before the first that finds it replaced.
+  is_replaced.find(true) else panic("the manifest is never replaced")
 }
 
 test "a correction isn't lost to a command that overlaps it" with scenarios {
+  set_time_limit(120s)  // It indexes the large catalogue once for each file operation.
   (held, other, output) = each(
     (set_first_star, "repair sky list spare", "copied 0 bytes\nintact\n"),
     ("index sky list", set_first_star, "set star 0, checksum 9fb4aae43c0f0b41\n"),
   )
   play(() => {
     _ = large_catalogue()
-    (first, second) = run_around(held, replacing_operation(held), () => run_command(other))
+    (first, second) = run_around(held, replacing_operation(held), _ => run_command(other))
     expect first.exit_code == 0 and second == CommandResult { stdout: output }
     expect run_command("verify sky").stdout == "intact: 100,003 stars, checksum 9fb4aae43c0f0b41\n"
     expect run_command("locate sky list").stdout == "intact\n"
@@ -746,14 +724,10 @@ test "verify, locate and make don't wait for a turn" with scenarios {
 test "a command that's killed holds up no other" with scenarios {
   command = each(writers)
   play(() => {
-    for operation in 1..1000 {
-      catalogue_for_writers(is_damaged: command.starts_with("repair"))
-      (_, kill) = sim.pause_at_file_operation(operation, 5s, () => run_command(command), sim.kill)
+    catalogue_for_writers(is_damaged: command.starts_with("repair"))
+    _ = at_each_operation(command, meanwhile: sim.kill, check: (_, _) => {
       expect start_command("repair sky list spare").wait_for_exit(1s) == 0
-      if kill is none { return }
-    }
-
-    panic("the command never ended")
+    })
   })
 }
 
@@ -767,34 +741,26 @@ fn was_moved() -> CommandResult {
   refused("the catalogue was moved, removed or replaced meanwhile")
 }
 
-test "set-star changes nothing if the catalogue is moved aside while it waits" with scenarios {
-  play(() => {
-    (sky, list) = (large_catalogue(), contents("list"))
-    expect while_waiting(set_first_star, () => move_aside(sky)) == was_moved()
-    expect contents("sky") == sky and contents("sky.bak") == sky and contents("list") == list
-  })
-}
-
-test "repair doesn't say intact if a damaged file has taken the name" with scenarios {
+test "repair doesn't say intact if a damaged file takes the name after its write" with scenarios {
+  set_time_limit(120s)  // It repairs the large catalogue once for each file operation.
   play(() => {
     sky = large_catalogue()
     flip_bits("sky", [100])
     damaged = contents("sky")
-    for operation in 1..100 {
-      write_file("sky", damaged)
-      (answer, is_written) = run_around("repair sky list spare", operation, () => {
-        if contents("sky") != sky { return false }
-        move_aside(damaged)
-        true
-      })
+    moves = at_each_operation(
+      "repair sky list spare",
+      meanwhile: _ => {
+        is_written = contents("sky") == sky
+        if is_written { move_aside(damaged) }
+        is_written
+      },
+      check: (answer, is_moved) => {
+        if is_moved == true { expect answer == was_moved() and contents("sky") == damaged }
+        is_moved
+      },
+    )
 
-      if is_written == true {
-        expect answer == was_moved() and contents("sky") == damaged
-        return
-      }
-    }
-
-    panic("the repair never wrote")
+    expect moves.has(true)
   })
 }
 
@@ -803,23 +769,22 @@ test "no command answers for a catalogue whose name has come to mean another fil
   (command, is_damaged, is_replaced) = (each(writers), each(false, true), each(true, false))
   play(() => {
     catalogue_for_writers(is_damaged)
-    (sky, list) = (contents("sky"), contents("list"))
-    replacement = if is_replaced { some(sky) } else { none }
-
-    // The first operation opens the catalogue.
-    for operation in 2..1000 {
-      (answer, move) = run_around(command, operation, () => move_aside(replacement))
-      if move is none { return }
-      expect answer == was_moved() and read_file_bytes("sky") == replacement
-      write_file("sky", sky)
-      write_file("list", list)
-    }
-
-    panic("the command never ended")
+    replacement = if is_replaced { some(contents("sky")) } else { none }
+    _ = at_each_operation(
+      command,
+      first: 2,  // The first operation opens the catalogue.
+      meanwhile: _ => move_aside(replacement),
+      check: (answer, move) => {
+        if move is not none {
+          expect answer == was_moved() and read_file_bytes("sky") == replacement
+        }
+      },
+    )
   })
 }
 
-test "a command changes nothing if that happens while it waits or reads" with scenarios {
+test "a command changes nothing if the catalogue is moved aside while it waits or reads"
+    with scenarios {
   (command, is_waiting, is_replaced) = (each(writers), each(true, false), each(true, false))
   play(() => {
     _ = large_catalogue()
@@ -831,7 +796,7 @@ test "a command changes nothing if that happens while it waits or reads" with sc
     answer = if is_waiting {
       while_waiting(command, () => move_aside(replacement))
     } else {
-      run_around(command, 25, () => move_aside(replacement)).0
+      run_around(command, 25, _ => move_aside(replacement)).0
     }
 
     expect answer == was_moved() and read_file_bytes("sky") == replacement

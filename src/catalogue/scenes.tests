@@ -1,6 +1,7 @@
 // Helpers for *scenes*, which are tests that run the demo's commands on a simulated machine. Their
 // catalogue is named sky, its manifest list, and its copy spare.
-import server/scenarios { CommandResult, read_file_bytes, run_command, write_file }
+import sim
+import server/scenarios { CommandResult, read_file_bytes, run_command, wait, write_file }
 import ./main
 import ./samples { new_star }
 
@@ -75,4 +76,46 @@ pub fn not_intact(lines: Str) -> CommandResult { CommandResult { exit_code: 1, s
 
 pub fn was_set(number: Int, checksum: Str) -> CommandResult {
   CommandResult { stdout: "set star {number}, checksum {checksum}\n" }
+}
+
+// Acting in the middle of a command
+
+// Runs a command, and does something else just before its nth file operation, if it has that many.
+// `meanwhile` is given the command's process, in the form that `sim.kill` takes.
+pub fn run_around<T: Owned>(
+  command: Str,
+  operation: Int,
+  meanwhile: concurrent fn(Int) -> T,
+) -> (CommandResult, T?) {
+  sim.pause_at_file_operation(
+    operation,
+    5s,
+    () => run_command(command),
+    process => {
+      wait(1s)  // This gives any change a modification time of its own.
+      meanwhile(process)
+    },
+  )
+}
+
+// Does that at each of the command's file operations in turn, and then runs it once undisturbed.
+// After each run, it calls `check` with both results and puts the three files back. Returns what
+// each check returned.
+pub fn at_each_operation<T: Owned, R: Owned>(
+  command: Str,
+  first: Int = 1,
+  meanwhile: concurrent fn(Int) -> T,
+  check: fn(CommandResult, T?) -> R,
+) -> List<R> {
+  files = ["sky", "list", "spare"].map(name => (name, contents(name)))
+  var results = List<R>()
+  loop {
+    (answer, outcome) = run_around(command, first + results.size, meanwhile)
+    results.push(check(answer, outcome))
+    for (name, bytes) in files { write_file(name, bytes) }
+    if outcome is none { break }
+  }
+
+  expect results.size > 1
+  results
 }
