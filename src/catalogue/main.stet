@@ -2,8 +2,8 @@ import any_crc { BlockSize, Report }
 import cli
 import io
 import ./blocks
-import ./correcting
-import ./mending
+import ./repair { repair }
+import ./set_star { set_star }
 import ./stars
 
 // Makes star catalogues, and checks that they have survived on disk.
@@ -53,12 +53,12 @@ fn run(command: Command) -> u8 {
       print_indexing(blocks.index(file.path(), manifest.path(), options.block_size))
     :locate(file, manifest) => print_report(blocks.locate(file.path(), manifest.path()))
     :repair(file, manifest, spare) => {
-      repair = mending.repair(file.path(), manifest.path(), spare.path())
-      Console.print("copied {repair.copied} bytes")
-      print_report(repair.report)
+      done = repair(file.path(), manifest.path(), spare.path())
+      Console.print("copied {done.copied} bytes")
+      print_report(done.report)
     }
     :set_star(file, manifest, number, star) => {
-      checksum = correcting.set_star(file.path(), manifest.path(), number, star)
+      checksum = set_star(file.path(), manifest.path(), number, star)
 
       // Unlike a print, this fails if the line is lost, so that the exit code is 2.
       io.write_stdout("set star {number}, checksum {checksum.hex(16)}\n")

@@ -1,5 +1,5 @@
-// Corrects one star in place. The manifest is only replaced once the catalogue is on disk, so until
-// then it describes the old catalogue, and `repair` can go back to that.
+// `set-star` corrects one star in place. The manifest is only replaced once the catalogue is on
+// disk, so until then it describes the old catalogue, and `repair` can go back to that.
 import any_crc { ByteRange, Manifest }
 import file_changes
 import io

@@ -1,7 +1,7 @@
 import file_details
 import system { FakeDisk }
 import /tests/models { AnyModel }
-import ./mending
+import ./repair { repair }
 import ./samples { AnyBlockSize, StarNumber, corrected }
 
 with Fs, Disk, FileInfo, FileControl = FakeDisk.new()
@@ -82,7 +82,7 @@ test "with any manifest, a failure at any change to the disk can be repaired" (
       return
     }
 
-    expect mending.repair("sky", "list", "spare").report.is_intact()
+    expect repair("sky", "list", "spare").report.is_intact()
     expect io.read("sky") == original or io.read("sky") == expected
   }
 

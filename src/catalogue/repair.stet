@@ -1,5 +1,5 @@
-// Mends a file in place from a spare copy. Only damaged blocks are ever written, so a crash can't
-// harm a sound one, and the next run finds what's left to do by comparing again.
+// `repair` mends a file in place from a spare copy. Only damaged blocks are ever written, so a
+// crash can't harm a sound one, and the next run finds what's left to do by comparing again.
 import any_crc { ByteRange, Crc, Manifest, Report }
 import io
 import ./blocks { Refusal }
