@@ -1,7 +1,8 @@
 import any_crc { BlockSize, Report }
 import cli
 import io
-import ./blocks
+import ./index { Indexing, index }
+import ./locate { locate }
 import ./repair { repair }
 import ./set_star { set_star }
 import ./stars
@@ -50,8 +51,8 @@ fn run(command: Command) -> u8 {
       :damaged(damage) => print_damage(damage)
     }
     :index(file, manifest, options) =>
-      print_indexing(blocks.index(file.path(), manifest.path(), options.block_size))
-    :locate(file, manifest) => print_report(blocks.locate(file.path(), manifest.path()))
+      print_indexing(index(file.path(), manifest.path(), options.block_size))
+    :locate(file, manifest) => print_report(locate(file.path(), manifest.path()))
     :repair(file, manifest, spare) => {
       done = repair(file.path(), manifest.path(), spare.path())
       Console.print("copied {done.copied} bytes")
@@ -67,7 +68,7 @@ fn run(command: Command) -> u8 {
   }
 }
 
-fn print_indexing(indexing: blocks.Indexing) -> u8 {
+fn print_indexing(indexing: Indexing) -> u8 {
   match indexing {
     :indexed(manifest) => {
       Console.print("indexed {manifest.checksums.size} blocks")

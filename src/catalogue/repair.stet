@@ -2,7 +2,8 @@
 // crash can't harm a sound one, and the next run finds what's left to do by comparing again.
 import any_crc { ByteRange, Crc, Manifest, Report }
 import io
-import ./blocks { Refusal }
+import ./manifests
+import ./refusal { Refusal }
 import ./writing { Target }
 
 // Small blocks are read and written about this many bytes at a time.
@@ -14,22 +15,22 @@ pub data Repair { copied: Size, report: Report }
 pub fn repair(path: Path, manifest_path: Path, spare_path: Path) -> Repair {
   // It only writes where the comparison found damage, and only cuts the file to its recorded size.
   claim before io.File.write_at(_, at, bytes) {
-    any blocks.compare(_, _) returned report { is_inside(at, at + bytes.size, report.damaged) }
+    any manifests.compare(_, _) returned report { is_inside(at, at + bytes.size, report.damaged) }
   }
 
   claim before io.File.resize(_, size) {
-    any blocks.read_manifest(_) returned manifest { size == manifest.data_size }
+    any manifests.load(_) returned manifest { size == manifest.data_size }
   }
 
   // It never cuts a file that's left with a damaged block, even by a power cut. So the latest
   // comparison found none, and no write has come since that or since the last sync.
   claim before io.File.resize(_, _) {
-    last blocks.compare(_, _) returned report and report.damaged.is_empty()
+    last manifests.compare(_, _) returned report and report.damaged.is_empty()
   }
 
   claim before io.File.resize(_, _) {
     after io.File.write_at(_, _, _) returned _ {
-      io.File.sync returned _ and blocks.compare returned _
+      io.File.sync returned _ and manifests.compare returned _
     }
   }
 
@@ -44,10 +45,10 @@ pub fn repair(path: Path, manifest_path: Path, spare_path: Path) -> Repair {
 
   var target = Target.open_in_turn(path)
   if io.is_same_file(path, manifest_path) { fail Refusal.same_file }
-  manifest = blocks.read_manifest(manifest_path)
+  manifest = manifests.load(manifest_path)
   spare = io.open(spare_path)
 
-  before = blocks.compare(target.file, manifest)
+  before = manifests.compare(target.file, manifest)
   unmended = spare.fail_if_changed(() => copy_blocks(edit target, spare, manifest, before.damaged))
   var report = sync_and_check(target, manifest, Report { ..before, damaged: unmended })
 
@@ -68,7 +69,7 @@ fn sync_and_check(target: Target, manifest: Manifest, expected: Report) -> Repor
 
   // The report can't be worked out from what was copied, since a gap's zeros may be the right
   // bytes.
-  report = blocks.compare(target.file, manifest)
+  report = manifests.compare(target.file, manifest)
   target.fail_if_changed()
   if has_new_damage(report, expected) { fail target.file.error(:changed) }
   report

@@ -1,5 +1,6 @@
 import system { FakeDisk }
 import /tests/models { report_of }
+import ./locate { locate }
 
 with Fs, Disk, FileInfo, FileControl = FakeDisk.new()
 
@@ -43,9 +44,9 @@ test "a block may be larger than a batch, or than the file" {
 
 test "only the damaged blocks are read from the spare" {
   set_up("0123456789", 2, now: "01X3X56789", spare: "0123456789")
-  manifest = blocks.read_manifest("list")
+  manifest = manifests.load("list")
   var target = Target.open_in_turn("sky")
-  damaged = blocks.compare(target.file, manifest).damaged
+  damaged = manifests.compare(target.file, manifest).damaged
   earlier = Disk.read_at.calls.size
   expect copy_blocks(edit target, io.open("spare"), manifest, damaged).is_empty()
   [call] = Disk.read_at.calls[earlier..] else panic("there should be one read")
@@ -86,7 +87,7 @@ test "a repair equals one that knows the original" (
 
   set_up(original, 4, now, spare)
   done = repair("sky", "list", "spare")
-  expect done == Repair { copied, report: blocks.locate("sky", "list") }
+  expect done == Repair { copied, report: locate("sky", "list") }
   expect io.read("sky") == expected and io.read("spare") == spare
 }
 

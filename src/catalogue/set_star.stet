@@ -4,8 +4,9 @@ import any_crc { ByteRange, Manifest }
 import file_changes
 import io
 import system
-import ./blocks { Refusal }
+import ./manifests
 import ./patching { Patch }
+import ./refusal { Refusal }
 import ./shares
 import ./stars { Damage, Star }
 import ./writing { Target }
@@ -61,7 +62,7 @@ pub fn set_star(path: Path, manifest_path: Path, number: Size, star: Star) -> u6
 
   var target = Target.open_in_turn(path)
   if io.is_same_file(path, manifest_path) { fail Refusal.same_file }
-  manifest = blocks.read_manifest(manifest_path)
+  manifest = manifests.load(manifest_path)
   plan = target.file.fail_if_changed(() => make_plan(target.file, manifest, number, star))
 
   // The new manifest is written first, so that a full disk or a protected folder stops the command

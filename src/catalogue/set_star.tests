@@ -1,6 +1,7 @@
 import file_details
 import system { FakeDisk }
 import /tests/models { AnyModel }
+import ./locate { locate }
 import ./repair { repair }
 import ./samples { AnyBlockSize, StarNumber, corrected }
 
@@ -33,7 +34,7 @@ test "little more is read than the blocks that change" {
   earlier = bytes_read()
   _ = set_star("sky", "list", 4095, new_star)
   read = bytes_read() - earlier
-  changed = blocks.locate("spare", "list").damaged.sum(range => range.end - range.start)
+  changed = locate("spare", "list").damaged.sum(range => range.end - range.start)
   expect changed == 158_272 and changed <= read < changed + 1000
 }
 
@@ -41,14 +42,14 @@ test "the catalogue doesn't change if there's no room for the new manifest" {
   set_up(2, stars.crc, 8)
   Fs.free_bytes = 100
   expect set_star("sky", "list", 0, new_star) fails io.Error { reason: :full, .. }
-  expect io.read("sky") == io.read("spare") and blocks.locate("sky", "list").is_intact()
+  expect io.read("sky") == io.read("spare") and locate("sky", "list").is_intact()
 }
 
 test "the catalogue doesn't change if it's over the limit on a file's size" {
   set_up(70, stars.crc, 65536)
   Fs.max_file_size = each(504, 513, 520, 1128)  // Star 31 is at 504, and the checksum at 1128.
   expect set_star("sky", "list", 31, new_star) fails io.Error { reason: :too_large, .. }
-  expect io.read("sky") == io.read("spare") and blocks.locate("sky", "list").is_intact()
+  expect io.read("sky") == io.read("spare") and locate("sky", "list").is_intact()
 }
 
 test "nothing is written to a catalogue that something else has changed meanwhile" {
@@ -57,7 +58,7 @@ test "nothing is written to a catalogue that something else has changed meanwhil
   earlier.size -= 16
   Disk.stat_file.answer_next(:ok(earlier))
   expect set_star("sky", "list", 0, new_star) fails io.Error { reason: :changed, .. }
-  expect io.read("sky") == io.read("spare") and blocks.locate("sky", "list").is_intact()
+  expect io.read("sky") == io.read("spare") and locate("sky", "list").is_intact()
 }
 
 test "with any manifest, a failure at any change to the disk can be repaired" (
@@ -93,7 +94,7 @@ test "only a weak manifest gets a stand-in, which describes the old catalogue" {
   parity = any_crc.Model { ..any_crc.crc_32, width: 1, polynomial: 1, initial: 0, final_mask: 0 }
   model = each(parity, any_crc.crc_32, any_crc.crc_64_xz)
   set_up(3, any_crc.Crc.new(model), each(1, 20, 65536))
-  plan = make_plan(io.open("sky"), blocks.read_manifest("list"), 1, new_star)
+  plan = make_plan(io.open("sky"), manifests.load("list"), 1, new_star)
   expect plan.stand_in
     == if model == parity { some(Manifest.of(stars.crc, 56, io.read("sky"))) } else { none }
 }

@@ -1,26 +1,14 @@
-// Checks a file block by block, with a manifest.
-import any_crc { BlockSize, Crc, Manifest, ManifestError, Model, Report, manifest_signature }
+// `index` saves a catalogue's manifest, which has a checksum for each block.
+import any_crc { BlockSize, Crc, Manifest, Model }
 import io
-import system
 import ./naming
+import ./refusal { Refusal }
 import ./shares
 import ./stars { Damage }
 
 // This is CRC-64/NVME. Its polynomial has to share no factor with that of the catalogue's own
 // checksum, which would otherwise cancel out some or all of a change to the stars in its block.
 const index_crc = Crc.new(Model { ..any_crc.crc_64_xz, polynomial: 0xad93_d235_94c9_3659 })
-
-pub type Refusal = same_file | over_catalogue | bad_manifest(ManifestError)
-
-pub Refusal is Shown {
-  fn text(self) -> LogLine {
-    match self {
-      :same_file => "the catalogue and its manifest can't be the same file"
-      :over_catalogue => "the manifest can't be saved over a catalogue"
-      :bad_manifest(reason) => "the manifest is refused: {system.unquoted_line("{reason}")}"
-    }
-  }
-}
 
 pub type Indexing = indexed(Manifest) | damaged(Damage)
 
@@ -60,32 +48,4 @@ fn verify_and_index(file: io.File, block_size: BlockSize) -> Indexing {
   size = file.size()
   checksums = shares.block_checksums(file, index_crc, block_size, size)
   :indexed(Manifest.from_checksums(index_crc.model, block_size, size, checksums))
-}
-
-// Compares any file with a manifest of any CRC.
-pub fn locate(path: Path, manifest_path: Path) -> Report {
-  manifest = read_manifest(manifest_path)
-  compare(io.open(path), manifest)
-}
-
-pub fn read_manifest(path: Path) -> Manifest {
-  // If the operands were swapped, this is a whole catalogue, which shouldn't be read into memory.
-  var reader = io.reader(path)
-  _ = reader.fill(manifest_signature.size)
-  if not reader.buffered().starts_with(manifest_signature) {
-    fail Refusal.bad_manifest(:no_signature)
-  }
-
-  bytes = reader.read_all()
-  Manifest.load(bytes) catch reason { fail Refusal.bad_manifest(reason) }
-}
-
-// Reads all of the file but its surplus, on all cores.
-pub fn compare(file: io.File, manifest: Manifest) -> Report {
-  file.fail_if_changed(() => {
-    size = file.size()
-    recorded_size = min(size, manifest.data_size)
-    found = shares.block_checksums(file, manifest.crc(), manifest.block_size, recorded_size)
-    manifest.compare_checksums(found, size)
-  })
 }

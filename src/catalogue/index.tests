@@ -1,6 +1,8 @@
 import file_details
 import system { FakeDisk }
-import ./samples { AnyBlockSize, StarNumber, corrected, sealed }
+import ./locate { locate }
+import ./manifests
+import ./samples { AnyBlockSize, StarNumber, corrected, grow_after_first_look, sealed }
 
 with Fs, Disk, FileInfo, FileControl = FakeDisk.new()
 
@@ -13,38 +15,11 @@ test "a manifest isn't saved to a link to the catalogue" {
   expect index("sky", "hard", 8) fails :same_file
 }
 
-// The next look at the catalogue finds it as it was, and later ones find it longer.
-fn grow_after_first_look() {
-  earlier = io.open("sky").stat()
-  _ = stars.make("sky", 3, 0)
-  Disk.stat_file.answer_next(:ok(earlier))
-}
-
 test "a catalogue that changes while it's read isn't indexed" {
   _ = stars.make("sky", 2, 0)
   grow_after_first_look()
   expect index("sky", "list", 8) fails io.Error { reason: :changed, .. }
   expect not io.exists("list")
-}
-
-test "a file that changes while it's compared gets no report" {
-  _ = stars.make("sky", 2, 0)
-  _ = index("sky", "list", 8)
-  manifest = read_manifest("list")
-  grow_after_first_look()
-  expect compare(io.open("sky"), manifest) fails io.Error { reason: :changed, .. }
-}
-
-test "a failing disk never brings the wrong report" {
-  _ = stars.make("sky", 2, 0)
-  _ = index("sky", "list", 16)
-  io.open_to_write("sky").write_at(20, "wrong")
-  expected = Report { damaged: [any_crc.ByteRange { start: 16, end: 32 }], surplus: 0 }
-  expect locate("sky", "list") == expected
-  simulate(() => {
-    report = some(locate("sky", "list")) catch io.Error(_) { none }
-    expect report is none or report == expected
-  })
 }
 
 test "another catalogue fails the manifest in just the blocks where its bytes differ" (
@@ -71,7 +46,7 @@ test "another catalogue fails the manifest in just the blocks where its bytes di
 fn indexed_checksum(star: [u8]) -> u64 {
   io.save("sky", sealed(star))
   _ = index("sky", "list", 65536)
-  read_manifest("list").checksums[0]
+  manifests.load("list").checksums[0]
 }
 
 // Drawn catalogues would never show a check that's only worth 47 bits, say. But a CRC is linear, so
