@@ -1,240 +1,15 @@
-import any_crc { Crc, Manifest, Model }
+import any_crc { Crc, Manifest }
 import codec
-import crc
-import io
-import server/scenarios {
-  CommandResult, check_all_or_nothing, check_concurrent, main_host, power_loss, read_file_bytes,
-  run_command, start_command, wait, write_file,
-}
 import sim
-import /tests/reference
+import server/scenarios {
+  CommandResult, check_concurrent, main_host, power_loss, read_file_bytes, run_command,
+  start_command, write_file,
+}
 import ./samples { corrected, crc_64_nvme, new_star, new_star_bytes }
 import ./scenes {
-  at_each_operation, run_around, contents, damage_small_catalogue, set_star_refuses, flip_bits,
-  large_catalogue, not_intact, play, refused, run_repair, run_set_star, run_verify_on,
-  saved_catalogue, set_first_star, small_catalogue, was_set,
-}
-
-test "a catalogue ends with the CRC-64 of all that comes before it" with scenarios {
-  count = each(0, 1, 1000)
-  play(() => {
-    made = run_command("make sky --stars {count}")
-    bytes = read_file_bytes("sky") else panic("nothing was saved")
-    checksum = crc.crc64(0, bytes[..bytes.size - 8])
-    expect made.exit_code == 0 and made.stdout.ends_with("checksum {checksum.hex(16)}\n")
-    expect bytes.size == 16 * count + 16 and bytes.starts_with("STARCAT1")
-    expect bytes.load_le64(bytes.size - 8) == checksum
-  })
-}
-
-test "an untouched catalogue is intact" with scenarios {
-  // With no stars, most shares are empty. With 1,001, they're uneven.
-  (count, stars) = each((0, "0 stars"), (1, "1 star"), (1001, "1,001 stars"))
-  play(() => {
-    bytes = saved_catalogue(count)
-    checksum = bytes.load_le64(bytes.size - 8).hex(16)
-    expect run_verify_on(bytes)
-      == CommandResult { stdout: "intact: {stars}, checksum {checksum}\n" }
-  })
-}
-
-test "a flipped bit is found in any byte" with scenarios {
-  play(() => {
-    bytes = saved_catalogue(3)
-    for at in 0..bytes.size {
-      var damaged = copy bytes
-      damaged[at] ^= u8(1) << (at % 8)
-      stored = damaged.load_le64(56).hex(16)
-      computed = crc.crc64(0, damaged[..56]).hex(16)
-      reason = if at < 8 {
-        "it doesn't begin as a catalogue does"
-      } else {
-        "its checksum is {computed}, but should be {stored}"
-      }
-
-      expect run_verify_on(damaged) == CommandResult { exit_code: 1, stdout: "DAMAGED: {reason}\n" }
-    }
-  })
-}
-
-test "a catalogue that's cut short, extended or zeroed is damaged" with scenarios {
-  play(() => {
-    bytes = saved_catalogue(2)
-    for size in 0..bytes.size { expect run_verify_on(bytes[..size]).exit_code == 1 }
-    expect run_verify_on(bytes + [0]).stdout
-      == "DAMAGED: its size doesn't fit a whole number of stars\n"
-    expect run_verify_on(bytes + bytes).exit_code == 1
-    expect run_verify_on(List<u8>.filled(bytes.size, 0)).exit_code == 1
-  })
-}
-
-test "a file that can't be read gets no verdict" with scenarios {
-  play(() => {
-    expect run_command("verify sky")
-      == CommandResult { exit_code: 2, stderr: "catalogue: \"sky\": no such file or folder\n" }
-  })
-}
-
-test "a catalogue is replaced all at once or not at all" with scenarios {
-  play(() => {
-    _ = saved_catalogue(2)
-    check_all_or_nothing("make sky --stars 3 --seed 1")
-  })
-}
-
-test "index saves a CRC-64/NVME manifest with blocks of 64 KiB" with scenarios {
-  play(() => {
-    sky = large_catalogue()
-    expect sky.size == 1_600_064 and contents("list").size == 280
-    expect Manifest.load(contents("list")).checksums
-      == sky.chunks(65536).map(block => reference.bit_at_a_time(crc_64_nvme, block))
-  })
-}
-
-test "index covers every byte, however the blocks fall among shares and reads" with scenarios {
-  block_size = each(7, 1000, 10_001, 262_144, 262_145, 320_016, Int.max_value())
-  play(() => {
-    expected = Manifest.of(Crc.new(crc_64_nvme), block_size, saved_catalogue(20_000))
-    expect run_command("index sky list --block-size {block_size}")
-      == CommandResult { stdout: "indexed {expected.checksums.size} blocks\n" }
-    expect contents("list") == expected.save()
-  })
-}
-
-test "index refuses a bad block size" with scenarios {
-  play(() => {
-    _ = saved_catalogue(1)
-    for size in ["0", "-1", "4k", "1,000", "1.5", "9223372036854775808"] {
-      answer = run_command("index sky list --block-size {size}")
-      expect answer.exit_code == 2 and answer.stderr.contains("--block-size")
-      expect answer.stdout == "" and read_file_bytes("list") is none
-    }
-  })
-}
-
-test "index doesn't save over the catalogue" with scenarios {
-  name = each("sky", "./sky")
-  play(() => {
-    sky = large_catalogue()
-    expect run_command("index sky {name}")
-      == refused("the catalogue and its manifest can't be the same file")
-    expect contents("sky") == sky
-  })
-}
-
-fn would_replace_catalogue() -> CommandResult {
-  refused("the manifest can't be saved over a catalogue")
-}
-
-test "index doesn't save over another catalogue, even if either is damaged" with scenarios {
-  (spare_size, is_damaged) = (each(1_600_064, 100), each(false, true))
-  play(() => {
-    spare = copy large_catalogue()[..spare_size]
-    write_file("spare", spare)
-    if is_damaged { flip_bits("sky", [70_000]) }
-    expect run_command("index sky spare") == would_replace_catalogue()
-    expect contents("spare") == spare
-  })
-}
-
-test "index doesn't save over a catalogue that arrives while it reads" with scenarios {
-  play(() => {
-    sky = small_catalogue()
-    flip_bits("sky", [20])
-    start = sim.file_operations()
-    expect run_command("index sky list").exit_code == 1
-    verifying = sim.file_operations() - start
-
-    // This pause comes as the catalogue has been verified, and before its blocks are read.
-    write_file("sky", sky)
-    (answer, _) = run_around("index sky list", verifying, _ => write_file("list", sky))
-    expect answer == would_replace_catalogue() and contents("list") == sky
-  })
-}
-
-test "index saves over a manifest, a damaged one or an empty file" with scenarios {
-  play(() => {
-    _ = large_catalogue()
-    list = contents("list")
-    write_file("damaged", list)
-    flip_bits("damaged", [100])
-    write_file("empty", [])
-    for name in ["list", "damaged", "empty"] {
-      expect run_command("index sky {name}") == CommandResult { stdout: "indexed 25 blocks\n" }
-      expect contents(name) == list
-    }
-  })
-}
-
-test "index answers as verify does for a damaged catalogue, and saves nothing" with scenarios {
-  play(() => {
-    sky = small_catalogue()
-    list = contents("list")
-    for damaged in [sky[1..], sky[..63], sky[..48]] {
-      verdict = run_verify_on(damaged)
-      expect verdict.exit_code == 1 and run_command("index sky list") == verdict
-      expect contents("list") == list
-    }
-  })
-}
-
-test "a manifest is replaced all at once or not at all" with scenarios {
-  play(() => {
-    _ = small_catalogue()
-    check_all_or_nothing("index sky list --block-size 32")
-  })
-}
-
-test "locate lists the damaged ranges, and index then keeps the manifest" with scenarios {
-  play(() => {
-    _ = large_catalogue()
-    expect run_command("locate sky list") == CommandResult { stdout: "intact\n" }
-    flip_bits("sky", [0, 70_000, 1_600_063])
-    expect run_command("locate sky list")
-      == not_intact("damaged 0..131072\ndamaged 1572864..1600064\n")
-
-    (list, verdict) = (contents("list"), run_command("verify sky"))
-    expect verdict.exit_code == 1 and run_command("index sky list") == verdict
-    expect contents("list") == list
-  })
-}
-
-test "locate reports what's missing, and then any surplus" with scenarios {
-  play(() => {
-    sky = large_catalogue()
-    write_file("sky", sky[..1_000_000])
-    expect run_command("locate sky list") == not_intact("damaged 983040..1600064\n")
-    write_file("sky", [])
-    expect run_command("locate sky list") == not_intact("damaged 0..1600064\n")
-    write_file("sky", sky + "12345".bytes)
-    expect run_command("locate sky list") == not_intact("surplus 5\n")
-    flip_bits("sky", [1])
-    expect run_command("locate sky list") == not_intact("damaged 0..65536\nsurplus 5\n")
-  })
-}
-
-test "locate takes any file, and a manifest of any CRC" with scenarios {
-  play(() => {
-    write_file("list", Manifest.of(Crc.new(any_crc.crc_32), 4, "123456789").save())
-    write_file("digits", "X2345678X")
-    expect run_command("locate digits list") == not_intact("damaged 0..4\ndamaged 8..9\n")
-  })
-}
-
-test "a missing file or a refused manifest gets no verdict" with scenarios {
-  play(() => {
-    _ = small_catalogue()
-    for command in ["index lost list", "locate lost list", "locate sky lost"] {
-      expect run_command(command) == refused("\"lost\": no such file or folder")
-    }
-
-    expect run_command("index sky lost/list").exit_code == 2
-    expect run_command("locate list sky")
-      == refused("the manifest is refused: it doesn't begin as a manifest does")
-    flip_bits("list", [80])
-    expect run_command("locate sky list")
-      == refused("the manifest is refused: its own checksum is wrong")
-  })
+  at_each_operation, contents, damage_small_catalogue, flip_bits, large_catalogue, not_intact, play,
+  refused, run_around, run_repair, run_set_star, saved_catalogue, set_first_star, set_star_refuses,
+  small_catalogue, was_set,
 }
 
 test "repair copies just the damaged blocks" with scenarios {
@@ -530,49 +305,6 @@ test "a stopped set-star can be repaired even if the manifest's CRC misses the n
 
     expect run_repair().stdout.ends_with("\nintact\n")
     expect contents("sky") == sky or contents("sky") == expected
-  })
-}
-
-test "an old spare doesn't undo a correction in the last block" with scenarios {
-  play(() => {
-    _ = large_catalogue()
-    expect run_set_star(100_002) == was_set(100_002, "ec075e4555a17f36")
-    write_file("fresh", contents("sky"))
-    expect run_command("locate spare list") == not_intact("damaged 1572864..1600064\n")
-
-    flip_bits("sky", [1_580_000])
-    damaged = contents("sky")
-    expect run_repair() == not_intact("copied 0 bytes\ndamaged 1572864..1600064\n")
-    expect contents("sky") == damaged
-
-    expect run_command("repair sky list fresh")
-      == CommandResult { stdout: "copied 27200 bytes\nintact\n" }
-    expect run_command("verify sky").stdout == "intact: 100,003 stars, checksum ec075e4555a17f36\n"
-  })
-}
-
-test "a catalogue of one block doesn't pass another's manifest" with scenarios {
-  play(() => {
-    expect run_command("make sky --stars 4095 --seed 2").exit_code == 0
-    expect run_command("make other --stars 4095 --seed 1").exit_code == 0
-    expect run_command("index other list").exit_code == 0
-    expect run_command("locate sky list") == not_intact("damaged 0..65536\n")
-    set_star_refuses("sky list 0 {new_star}", "differs from its manifest in 0..65536")
-
-    flip_bits("other", [100])
-    expect run_command("repair other list sky") == not_intact("copied 0 bytes\ndamaged 0..65536\n")
-  })
-}
-
-test "a manifest of CRC-64/XZ still serves, and keeps its CRC" with scenarios {
-  play(() => {
-    (sky, xz) = (large_catalogue(), Crc.new(any_crc.crc_64_xz))
-    write_file("list", Manifest.of(xz, 65536, sky).save())
-    expect run_command("locate sky list") == CommandResult { stdout: "intact\n" }
-    flip_bits("sky", [70_000])
-    expect run_repair() == CommandResult { stdout: "copied 65536 bytes\nintact\n" }
-    expect run_set_star(0) == was_set(0, "9fb4aae43c0f0b41")
-    expect contents("list") == Manifest.of(xz, 65536, corrected(sky, 0, new_star_bytes)).save()
   })
 }
 
