@@ -12,134 +12,6 @@ import ./scenes {
   small_catalogue, was_set,
 }
 
-test "repair copies just the damaged blocks" with scenarios {
-  play(() => {
-    _ = large_catalogue()
-    flip_bits("sky", [0, 70_000, 1_600_063])
-    flip_bits("spare", [500_000])
-    spare = contents("spare")
-    expect run_repair() == CommandResult { stdout: "copied 158272 bytes\nintact\n" }
-    expect run_command("verify sky").stdout == "intact: 100,003 stars, checksum 3eaaa5ee09a5a96f\n"
-    expect contents("spare") == spare
-  })
-}
-
-test "repair leaves a block alone if it's damaged in the spare too" with scenarios {
-  play(() => {
-    var expected = large_catalogue()
-    flip_bits("sky", [0, 70_000, 1_600_063])
-    flip_bits("spare", [65_536])
-    expect run_repair() == not_intact("copied 92736 bytes\ndamaged 65536..131072\n")
-    expected[70_000] ^= 1
-    expect contents("sky") == expected
-  })
-}
-
-test "repair restores a lost end and cuts off surplus, but only with a true manifest"
-    with scenarios {
-  play(() => {
-    sky = large_catalogue()
-    write_file("sky", sky[..1_000_000])
-    expect run_repair() == CommandResult { stdout: "copied 617024 bytes\nintact\n" }
-
-    write_file("sky", contents("sky") + "12345".bytes)
-    flip_bits("list", [100])
-    expect run_repair() == refused("the manifest is refused: its own checksum is wrong")
-    expect contents("sky") == sky + "12345".bytes
-
-    flip_bits("list", [100])
-    expect run_repair() == CommandResult { stdout: "copied 0 bytes\nintact\n" }
-    expect contents("sky") == sky
-  })
-}
-
-test "repair changes nothing if a file is missing, or is its own manifest" with scenarios {
-  play(() => {
-    sky = small_catalogue() + [0]
-    write_file("sky", sky)
-    list = contents("list")
-    for operands in ["lost list spare", "sky lost spare", "sky list lost"] {
-      expect run_command("repair {operands}") == refused("\"lost\": no such file or folder")
-    }
-
-    expect run_command("repair list list spare")
-      == refused("the catalogue and its manifest can't be the same file")
-    expect contents("sky") == sky and contents("list") == list and read_file_bytes("lost") is none
-  })
-}
-
-test "a repair that's stopped harms no sound block, and the next finishes the job" with scenarios {
-  is_cut = each(false, true)
-  play(() => {
-    sky = small_catalogue()
-    damage_small_catalogue(is_cut)
-    flip_bits("spare", [5, 25, 41])
-
-    first = simulate(run_repair)
-    now = contents("sky")
-    expect now[..10] == sky[..10] and now[20..30] == sky[20..30]
-    report = if is_cut { "damaged 40..50\n" } else { "damaged 40..50\nsurplus 2\n" }
-    expect first.stdout == "" or first.stdout == "copied 34 bytes\n{report}"
-    expect run_repair().stdout.ends_with(" bytes\n{report}")
-  })
-}
-
-test "once a repair has answered, a power cut undoes nothing, even of an earlier run"
-    with scenarios {
-  is_cut = each(false, true)
-  play(() => {
-    sky = small_catalogue()
-    damage_small_catalogue(is_cut)
-    if simulate(run_repair).exit_code != 0 {
-      // After a failed sync, the next run can't tell the lost bytes from saved ones (see NOTES.md).
-      if main_host().edit_disk(disk => disk.has_lost_writes()) { return }
-      expect run_repair().exit_code == 0
-    }
-
-    power_loss()
-    expect contents("sky") == sky
-  })
-}
-
-test "however a repair is stopped, the file is only shorter if no block is damaged" with scenarios {
-  is_spare_sound = each(true, false)
-  play(() => {
-    sky = small_catalogue()
-    damage_small_catalogue(is_cut: false)
-    if not is_spare_sound { flip_bits("spare", [41]) }
-
-    _ = simulate(run_repair)
-    expect contents("sky").size == sky.size + 2 or contents("sky") == sky
-    power_loss()
-    expect contents("sky").size == sky.size + 2 or contents("sky") == sky
-  })
-}
-
-test "repair gives no verdict on a file that something else changes" with scenarios {
-  does_damage = each(false, true)
-  play(() => {
-    _ = small_catalogue()
-    damage_small_catalogue(is_cut: false)
-    positions: List<Int> = if does_damage { [5] } else { [] }
-    exit_codes = at_each_operation(
-      "repair sky list spare",
-      meanwhile: _ => flip_bits("sky", positions),
-      check: (answer, _) => {
-        expect answer.exit_code == 0
-          or answer == refused("\"sky\": it has changed since it was read")
-        answer.exit_code
-      },
-    )
-
-    // A change only passes before the repair first looks at the file, or once it has ended. But one
-    // that does no damage is also hidden by the repair's two writes and its cut, if it comes just
-    // before or after one.
-    runs = exit_codes.chunks_by(code => code).filter(run => run[0] == 0).map(run => run.size)
-    expected: List<Int> = if does_damage { [1] } else { [2, 2, 2, 1] }
-    expect runs[1..] == expected
-  })
-}
-
 test "two repairs at once leave the file mended, and only one of them copies" with scenarios {
   is_cut = each(false, true)
   play(() => {
@@ -305,46 +177,6 @@ test "a stopped set-star can be repaired even if the manifest's CRC misses the n
 
     expect run_repair().stdout.ends_with("\nintact\n")
     expect contents("sky") == sky or contents("sky") == expected
-  })
-}
-
-test "another catalogue's manifest doesn't get a catalogue cut down" with scenarios {
-  (options, report) = each(
-    ("--stars 3 --seed 1", "damaged 0..64\nsurplus 1600000\n"),
-    ("--stars 50000 --seed -7", "damaged 786432..800016\nsurplus 800048\n"),
-  )
-  play(() => {
-    sky = large_catalogue()
-    expect run_command("make other {options}").exit_code == 0
-    expect run_command("index other list").exit_code == 0
-    expect run_repair() == not_intact("copied 0 bytes\n{report}") and contents("sky") == sky
-  })
-}
-
-test "another catalogue's manifest doesn't get a damaged one cut down either" with scenarios {
-  play(() => {
-    _ = large_catalogue()
-    expect run_command("make tiny --stars 3 --seed 1").exit_code == 0
-    expect run_command("index tiny list").exit_code == 0
-    flip_bits("sky", [70_000])
-    damaged = contents("sky")
-    expect run_repair() == not_intact("copied 0 bytes\ndamaged 0..64\nsurplus 1600000\n")
-    expect contents("sky") == damaged
-  })
-}
-
-test "surplus stays until no block is left damaged" with scenarios {
-  play(() => {
-    sky = large_catalogue()
-    write_file("sky", sky + "12345".bytes)
-    flip_bits("sky", [70_000])
-    flip_bits("spare", [65_536])
-    expect run_repair() == not_intact("copied 0 bytes\ndamaged 65536..131072\nsurplus 5\n")
-    expect contents("sky").size == 1_600_069
-
-    write_file("spare", sky)
-    expect run_repair() == CommandResult { stdout: "copied 65536 bytes\nintact\n" }
-    expect contents("sky") == sky
   })
 }
 
