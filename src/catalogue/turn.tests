@@ -1,3 +1,5 @@
+// Tests of how `index`, `repair` and `set-star` take turns.
+import io
 import sim
 import server/scenarios {
   CommandResult, check_concurrent, main_host, read_file_bytes, run_command, start_command,
@@ -6,6 +8,41 @@ import server/scenarios {
 import ./scenes {
   at_each_operation, contents, damage_small_catalogue, flip_bits, large_catalogue, play, refused,
   run_around, run_repair, set_first_star, small_catalogue,
+}
+
+// These are the commands that take turns.
+const writers: List<Text> = [
+  "index sky list --block-size 16",
+  "repair sky list spare",
+  set_first_star,
+]
+
+// Leaves a small catalogue sound, or with work for a repair in a block that no set-star here needs.
+fn catalogue_for_writers(is_damaged: Bool) {
+  _ = small_catalogue()
+  if is_damaged { flip_bits("sky", [35]) }
+}
+
+// Starts a command while something else has the catalogue's turn, and acts during that time.
+fn while_waiting(command: Str, meanwhile: fn()) -> CommandResult {
+  holder = main_host().run_function(() => io.lock("sky"))
+  waiter = start_command(command)
+  expect waiter.wait_for_exit(1s) is none
+  meanwhile()
+  _ = take holder
+  exit_code = waiter.wait_for_exit(5s) else panic("its turn never came")
+  CommandResult { exit_code, stdout: waiter.stdout(), stderr: waiter.stderr() }
+}
+
+// Commands that overlap
+
+test "any two commands that write end as if they had run one after the other" with scenarios {
+  others = [0, 2].map(number => "set-star sky list {number} {"5a".repeat(16)}")
+  (first, second, is_damaged) = (each(writers), each(writers + others), each(false, true))
+  play(() => {
+    catalogue_for_writers(is_damaged)
+    check_concurrent(first, second)
+  })
 }
 
 test "two repairs at once leave the file mended, and only one of them copies" with scenarios {
@@ -55,39 +92,6 @@ test "a correction isn't lost to a command that overlaps it" with scenarios {
   })
 }
 
-// These are the commands that take turns.
-const writers: List<Text> = [
-  "index sky list --block-size 16",
-  "repair sky list spare",
-  set_first_star,
-]
-
-// Leaves a small catalogue sound, or with work for a repair in a block that no set-star here needs.
-fn catalogue_for_writers(is_damaged: Bool) {
-  _ = small_catalogue()
-  if is_damaged { flip_bits("sky", [35]) }
-}
-
-test "any two commands that write end as if they had run one after the other" with scenarios {
-  others = [0, 2].map(number => "set-star sky list {number} {"5a".repeat(16)}")
-  (first, second, is_damaged) = (each(writers), each(writers + others), each(false, true))
-  play(() => {
-    catalogue_for_writers(is_damaged)
-    check_concurrent(first, second)
-  })
-}
-
-// Starts a command while something else has the catalogue's turn, and acts during that time.
-fn while_waiting(command: Str, meanwhile: fn()) -> CommandResult {
-  holder = main_host().run_function(() => io.lock("sky"))
-  waiter = start_command(command)
-  expect waiter.wait_for_exit(1s) is none
-  meanwhile()
-  _ = take holder
-  exit_code = waiter.wait_for_exit(5s) else panic("its turn never came")
-  CommandResult { exit_code, stdout: waiter.stdout(), stderr: waiter.stderr() }
-}
-
 test "a repair uses the manifest and the spare that are there when its turn comes" with scenarios {
   play(() => {
     _ = small_catalogue()
@@ -120,6 +124,8 @@ test "a command that's killed holds up no other" with scenarios {
   })
 }
 
+// A catalogue that loses its name
+
 // Renames the catalogue to sky.bak, and puts these bytes under its name, if there are any.
 fn move_aside(replacement: List<u8>?) {
   main_host().run_function(() => io.rename("sky", "sky.bak"))
@@ -128,29 +134,6 @@ fn move_aside(replacement: List<u8>?) {
 
 fn was_moved() -> CommandResult {
   refused("the catalogue was moved, removed or replaced meanwhile")
-}
-
-test "repair doesn't say intact if a damaged file takes the name after its write" with scenarios {
-  set_time_limit(120s)  // It repairs the large catalogue once for each file operation.
-  play(() => {
-    sky = large_catalogue()
-    flip_bits("sky", [100])
-    damaged = contents("sky")
-    moves = at_each_operation(
-      "repair sky list spare",
-      meanwhile: _ => {
-        is_written = contents("sky") == sky
-        if is_written { move_aside(damaged) }
-        is_written
-      },
-      check: (answer, is_moved) => {
-        if is_moved == true { expect answer == was_moved() and contents("sky") == damaged }
-        is_moved
-      },
-    )
-
-    expect moves.has(true)
-  })
 }
 
 test "no command answers for a catalogue whose name has come to mean another file, or none"
@@ -190,5 +173,28 @@ test "a command changes nothing if the catalogue is moved aside while it waits o
 
     expect answer == was_moved() and read_file_bytes("sky") == replacement
     expect contents("sky.bak") == sky and contents("list") == list
+  })
+}
+
+test "repair doesn't say intact if a damaged file takes the name after its write" with scenarios {
+  set_time_limit(120s)  // It repairs the large catalogue once for each file operation.
+  play(() => {
+    sky = large_catalogue()
+    flip_bits("sky", [100])
+    damaged = contents("sky")
+    moves = at_each_operation(
+      "repair sky list spare",
+      meanwhile: _ => {
+        is_written = contents("sky") == sky
+        if is_written { move_aside(damaged) }
+        is_written
+      },
+      check: (answer, is_moved) => {
+        if is_moved == true { expect answer == was_moved() and contents("sky") == damaged }
+        is_moved
+      },
+    )
+
+    expect moves.has(true)
   })
 }
