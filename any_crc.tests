@@ -1,7 +1,6 @@
 import random
 import sim
-import tasks
-import ./tests/models { AnyModel, each_shape_of_crc }
+import ./tests/models { AnyModel, each_shape_of_crc, panics }
 import ./tests/reference { bit_at_a_time, published }
 
 const narrow = Model {
@@ -210,11 +209,6 @@ test "a checksum with a bit beyond the width is refused, and not cut down" {
   expect panics(() => crc.update(too_wide, "1"))
   expect panics(() => crc.combine(too_wide, 0, 1))
   expect panics(() => crc.combine(0, too_wide, 1))
-}
-
-fn panics(call: concurrent fn() -> u64) -> Bool {
-  _ = tasks.isolated(call) catch stop { return stop.reason is :panic }
-  false
 }
 
 // No such stream could be scanned, so this starts near its end.

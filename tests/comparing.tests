@@ -39,6 +39,16 @@ test "surplus is counted, and damages no block" {
   expect_report(Manifest.of(Crc.new(xmodem), 4, []), "AB", report_of([], surplus: 2))
 }
 
+test "a comparer can be asked for its report after each piece" {
+  var comparer = Comparer.new(digits_manifest())
+  comparer.add("12345")
+  expect comparer.report() == report_of([(4, 9)])
+  comparer.add("6789")
+  expect comparer.report().is_intact()
+  comparer.add("AB")
+  expect comparer.report() == report_of([], surplus: 2)
+}
+
 test "data is intact only with no range and no surplus" {
   expect digits_manifest().compare("123456789").is_intact()
   expect not digits_manifest().compare(each("12345678X", "123456789A")).is_intact()

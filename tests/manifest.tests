@@ -1,6 +1,7 @@
 import any_crc { ByteRange, Crc, Manifest, Model }
 import random
-import ./models { AnyModel, SmallBlockSize, digits_manifest, each_shape_of_crc, xmodem }
+import sim
+import ./models { AnyModel, SmallBlockSize, digits_manifest, each_shape_of_crc, panics, xmodem }
 import ./reference { bit_at_a_time, block_checksums }
 
 test "a manifest has each block's checksum, and gives that of the whole" {
@@ -10,6 +11,12 @@ test "a manifest has each block's checksum, and gives that of the whole" {
   expect manifest.block(1) == ByteRange { start: 4, end: 8 }
   expect manifest.block(2) == ByteRange { start: 8, end: 9 }
   expect manifest.whole_checksum() == 0xcbf4_3926
+}
+
+test "asking for a block that isn't there panics" {
+  manifest = digits_manifest()
+  sim.allow_panics(1)
+  expect panics(() => manifest.block(3))
 }
 
 test "a block size under 1 is refused" {

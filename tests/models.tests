@@ -1,6 +1,7 @@
-// The CRCs and manifests that tests are run on, and the reports that they expect.
+// The CRCs and manifests that tests are run on, and helpers for what they expect.
 import any_crc { ByteRange, Crc, Manifest, Model, Report }
 import random
+import tasks
 
 pub type Width = Int where 1 <= it <= 64
 
@@ -57,4 +58,9 @@ pub fn digits_manifest() -> Manifest { Manifest.of(Crc.new(any_crc.crc_32), 4, "
 // Each damaged range is given by its start and end.
 pub fn report_of(damaged: [(Size, Size)], surplus: Size = 0) -> Report {
   Report { damaged: damaged.map(((start, end)) => ByteRange { start, end }), surplus }
+}
+
+pub fn panics<T: Owned + Copy>(call: concurrent fn() -> T) -> Bool {
+  _ = tasks.isolated(call) catch stop { return stop.reason is :panic }
+  false
 }

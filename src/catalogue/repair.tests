@@ -7,7 +7,7 @@ import /tests/models { report_of }
 import ./locate { locate }
 import ./scenes {
   at_each_operation, contents, damage_small_catalogue, flip_bits, large_catalogue, not_intact, play,
-  refused, run_repair, small_catalogue,
+  refused, run_around, run_repair, small_catalogue,
 }
 
 fn set_up(original: [u8], block_size: Int, now: [u8], spare: [u8]) {
@@ -27,6 +27,16 @@ test "repair copies just the damaged blocks" with scenarios {
     expect run_repair() == CommandResult { stdout: "copied 158272 bytes\nintact\n" }
     expect run_command("verify sky").stdout == "intact: 100,003 stars, checksum 3eaaa5ee09a5a96f\n"
     expect contents("spare") == spare
+  })
+}
+
+test "a block may be a single byte" with scenarios {
+  play(() => {
+    expect run_command("make sky --stars 3 --seed 1").exit_code == 0
+    write_file("spare", contents("sky"))
+    expect run_command("index sky list --block-size 1").stdout == "indexed 64 blocks\n"
+    flip_bits("sky", [20])
+    expect run_repair() == CommandResult { stdout: "copied 1 bytes\nintact\n" }
   })
 }
 
@@ -275,6 +285,27 @@ test "repair gives no verdict on a file that something else changes" with scenar
     runs = exit_codes.chunks_by(code => code).filter(run => run[0] == 0).map(run => run.size)
     expected: List<Int> = if does_damage { [1] } else { [2, 2, 2, 1] }
     expect runs[1..] == expected
+  })
+}
+
+test "repair gives no verdict if the spare changes before its write, but keeps what it copied"
+    with scenarios {
+  set_time_limit(120s)  // It repairs the large catalogue once for each file operation.
+  play(() => {
+    sky = large_catalogue()
+    flip_bits("sky", [100])
+
+    // Operations are numbered from 1, so this is the one before the first that finds it written.
+    is_written = at_each_operation(
+      "repair sky list spare",
+      meanwhile: _ => contents("sky") == sky,
+      check: (_, seen) => seen,
+    )
+    write = is_written.find(true) else panic("the repair never wrote")
+
+    (answer, _) = run_around("repair sky list spare", write, _ => write_file("spare", sky + [0]))
+    expect answer == refused("\"spare\": it has changed since it was read")
+    expect run_command("locate sky list") == CommandResult { stdout: "intact\n" }
   })
 }
 

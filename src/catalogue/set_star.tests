@@ -3,8 +3,10 @@ import any_crc { Crc }
 import codec
 import file_details
 import system { FakeDisk }
-import server/scenarios { CommandResult, power_loss, read_file_bytes, run_command, write_file }
-import /tests/models { AnyModel }
+import server/scenarios {
+  CommandResult, main_host, power_loss, read_file_bytes, run_command, write_file,
+}
+import /tests/models { AnyModel, xmodem }
 import ./locate { locate }
 import ./repair { repair }
 import ./samples { AnyBlockSize, StarNumber, corrected, crc_64_nvme, new_star, new_star_bytes }
@@ -255,6 +257,31 @@ test "only a weak manifest gets a stand-in, which describes the old catalogue"
   plan = make_plan(io.open("sky"), manifests.load("list"), 1, sample_star)
   expect plan.stand_in
     == if model == parity { some(Manifest.of(stars.crc, 56, io.read("sky"))) } else { none }
+}
+
+fn limit_file_size(size: Size) {
+  main_host().edit_disk(disk => { disk.max_file_size = size })
+}
+
+test "a set-star that fails can leave the stand-in, and one that succeeds keeps the weak manifest"
+    with scenarios {
+  crc_8 = any_crc.Model { ..xmodem, width: 8, polynomial: 7 }
+  star = "{"0".repeat(31)}1"
+  play(() => {
+    sky = large_catalogue()
+    weak = Manifest.of(Crc.new(crc_8), 65536, sky).save()
+    write_file("list", weak)
+    limit_file_size(100_000)
+    expect run_set_star(0, star).exit_code == 2 and contents("sky") == sky
+    expect contents("list").size == 96
+    expect contents("list") == Manifest.of(Crc.new(any_crc.crc_64_xz), 1_600_056, sky).save()
+    expect run_command("locate sky list") == CommandResult { stdout: "intact\n" }
+
+    limit_file_size(1 << 30)
+    write_file("list", weak)
+    expect run_set_star(0, star) == was_set(0, "0f94021e6d5e6e15")
+    expect contents("list") == Manifest.of(Crc.new(crc_8), 65536, contents("sky")).save()
+  })
 }
 
 // When something else changes the catalogue

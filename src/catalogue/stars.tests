@@ -2,7 +2,7 @@
 import crc
 import system { FakeDisk }
 import server/scenarios { CommandResult, check_all_or_nothing, read_file_bytes, run_command }
-import ./scenes { play, run_verify_on, saved_catalogue }
+import ./scenes { contents, play, run_verify_on, saved_catalogue }
 
 // Making a catalogue
 
@@ -15,6 +15,17 @@ test "a catalogue ends with the CRC-64 of all that comes before it" with scenari
     expect made.exit_code == 0 and made.stdout.ends_with("checksum {checksum.hex(16)}\n")
     expect bytes.size == 16 * count + 16 and bytes.starts_with("STARCAT1")
     expect bytes.load_le64(bytes.size - 8) == checksum
+  })
+}
+
+test "a seed always gives the same stars, and a bad count changes nothing" with scenarios {
+  play(() => {
+    expect run_command("make one --stars 1 --seed 1")
+      == CommandResult { stdout: "saved 1 star, checksum 5ba5374c7fb3085e\n" }
+    expect run_command("make three --stars 3 --seed 1")
+      == CommandResult { stdout: "saved 3 stars, checksum 64cbda202149338d\n" }
+    three = contents("three")
+    expect run_command("make three --stars -1").exit_code == 2 and contents("three") == three
   })
 }
 

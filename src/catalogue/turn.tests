@@ -1,13 +1,15 @@
 // Tests of how `index`, `repair` and `set-star` take turns.
+import file_details
 import io
 import sim
 import server/scenarios {
   CommandResult, check_concurrent, main_host, read_file_bytes, run_command, start_command,
   write_file,
 }
+import ./samples { new_star }
 import ./scenes {
   at_each_operation, contents, damage_small_catalogue, flip_bits, large_catalogue, play, refused,
-  run_around, run_repair, set_first_star, small_catalogue,
+  run_around, run_repair, set_first_star, small_catalogue, was_set,
 }
 
 // These are the commands that take turns.
@@ -114,6 +116,20 @@ test "verify, locate and make don't wait for a turn" with scenarios {
   })
 }
 
+test "only another index may share an index's turn" with scenarios {
+  play(() => {
+    _ = large_catalogue()
+    holder = main_host().run_function(() => io.lock("sky", shared: true))
+    indexing = start_command("index sky other")
+    expect indexing.wait_for_exit(1s) == 0 and indexing.stdout() == "indexed 25 blocks\n"
+
+    waiters = [start_command("repair sky list spare"), start_command(set_first_star)]
+    for waiter in waiters { expect waiter.wait_for_exit(1s) is none }
+    _ = take holder
+    for waiter in waiters { expect waiter.wait_for_exit(5s) == 0 }
+  })
+}
+
 test "a command that's killed holds up no other" with scenarios {
   command = each(writers)
   play(() => {
@@ -196,5 +212,50 @@ test "repair doesn't say intact if a damaged file takes the name after its write
     )
 
     expect moves.has(true)
+  })
+}
+
+test "index's refusal to save over a catalogue comes before its look at the name" with scenarios {
+  play(() => {
+    sky = small_catalogue()
+    expect while_waiting("index sky sky.bak", () => move_aside(sky))
+      == refused("the manifest can't be saved over a catalogue")
+    for command in ["repair sky sky.bak spare", "set-star sky sky.bak 0 {new_star}"] {
+      expect while_waiting(command, () => move_aside(sky)) == was_moved()
+    }
+  })
+}
+
+// Symbolic links
+
+fn point(link: Path, target: Path) {
+  main_host().run_function(() => {
+    if io.exists(link) { io.remove(link) }
+    file_details.make_symlink(target, link)
+  })
+}
+
+fn target_of(link: Path) -> List<u8> {
+  main_host().run_function(() => file_details.link_target(link))
+}
+
+test "a link that's pointed elsewhere during the wait counts as a move" with scenarios {
+  command = each("index link list", "repair link list spare", "set-star link list 0 {new_star}")
+  play(() => {
+    (sky, list) = (large_catalogue(), contents("list"))
+    point("link", "sky")
+    expect while_waiting(command, () => point("link", "spare")) == was_moved()
+    expect contents("sky") == sky and contents("spare") == sky and contents("list") == list
+  })
+}
+
+test "set-star works through links, and leaves them as links" with scenarios {
+  play(() => {
+    _ = large_catalogue()
+    point("link", "sky")
+    point("list-link", "list")
+    expect run_command("set-star link list-link 0 {new_star}") == was_set(0, "9fb4aae43c0f0b41")
+    expect target_of("link") == "sky".bytes and target_of("list-link") == "list".bytes
+    expect run_command("locate sky list") == CommandResult { stdout: "intact\n" }
   })
 }
