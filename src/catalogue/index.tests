@@ -230,7 +230,7 @@ test "index replaces any file, by any name, unless it begins as a catalogue does
     :hard_link => file_details.make_hard_link("other", "list")
   }
 
-  indexing = some(index("sky", "list", 8)) catch Refusal(_) { none }
+  indexing = some(index("sky", "list", 8)) catch :over_catalogue { none }
   expect (indexing is none) == other.starts_with("STARCAT1")
   if is_sound and indexing is not none {
     expect locate("sky", "list").is_intact()

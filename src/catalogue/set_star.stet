@@ -1,34 +1,14 @@
 // `set-star` corrects one star in place. The manifest is only replaced once the catalogue is on
 // disk, so until then it describes the old catalogue, and `repair` can go back to that.
-import any_crc { ByteRange, Manifest }
+import any_crc { Manifest }
 import file_changes
 import io
-import system
 import ./manifests
 import ./patching { Patch }
 import ./refusal { Refusal }
 import ./shares
 import ./stars { Damage, Star }
 import ./writing { Target }
-
-pub type Obstacle =
-  | no_such_star(number: Size, star_count: Size)
-  | bad_layout(Damage)
-  | other_size
-  | damaged_block(ByteRange)
-
-pub Obstacle is Shown {
-  fn text(self) -> LogLine {
-    match self {
-      :no_such_star(number, star_count) =>
-        "there's no star {number}, since the catalogue has {star_count}, numbered from 0"
-      :bad_layout(damage) => "the catalogue is damaged: {system.unquoted_line("{damage}")}"
-      :other_size => "the catalogue doesn't have the size that its manifest records"
-      :damaged_block(block) =>
-        "the catalogue differs from its manifest in {block.start}..{block.end}, so repair it first"
-    }
-  }
-}
 
 data Plan {
   star: Patch,
@@ -87,9 +67,9 @@ pub fn set_star(path: Path, manifest_path: Path, number: Size, star: Star) -> u6
 
 fn make_plan(file: io.File, manifest: Manifest, number: Size, new_star: Star) -> Plan {
   size = file.size()
-  star_count = stars.count_in(file, size) catch Damage(damage) { fail Obstacle.bad_layout(damage) }
-  if size != manifest.data_size { fail Obstacle.other_size }
-  if number >= star_count { fail Obstacle.no_such_star(number, star_count) }
+  star_count = stars.count_in(file, size) catch Damage(damage) { fail Refusal.bad_layout(damage) }
+  if size != manifest.data_size { fail Refusal.other_size }
+  if number >= star_count { fail Refusal.no_such_star(number, star_count) }
 
   star_at = stars.start_of(number)
   old_star = file.read_exact(star_at, stars.star_size) else fail file.error(:changed)
@@ -125,7 +105,7 @@ fn fail_if_damaged(file: io.File, manifest: Manifest, patches: [Patch]) {
   for k in patching.touched_blocks(manifest, patches) {
     block = manifest.block(k)
     if shares.checksum(file, crc, block.start, block.end - block.start) != manifest.checksums[k] {
-      fail Obstacle.damaged_block(block)
+      fail Refusal.damaged_block(block)
     }
   }
 }
