@@ -1,10 +1,10 @@
 // `index` saves a catalogue's manifest, which has a checksum for each block.
 import any_crc { BlockSize, Crc, Manifest, Model }
 import io
-import ./naming
 import ./refusal { Refusal }
 import ./shares
 import ./stars { Damage }
+import ./turn { Turn }
 
 // This is CRC-64/NVME. Its polynomial has to share no factor with that of the catalogue's own
 // checksum, which would otherwise cancel out some or all of a change to the stars in its block.
@@ -14,23 +14,18 @@ pub type Indexing = indexed(Manifest) | damaged(Damage)
 
 // Saves a manifest of all of a catalogue's bytes, unless it's damaged already.
 pub fn index(path: Path, manifest_path: Path, block_size: BlockSize) -> Indexing {
-  // This keeps out the commands that write, until the manifest is saved. A file that's only open
-  // for reading can't have an exclusive lock.
-  file = io.open(path)
-  file.lock(shared: true)
-  if io.is_same_file(path, manifest_path) { fail Refusal.same_file }
+  turn = Turn.wait_to(:read, path, manifest_path)
   fail_if_catalogue(manifest_path)
 
   // One check for changes covers both passes, so the manifest is of the bytes that were verified.
-  indexing = file.fail_if_changed(() => verify_and_index(file, block_size))
+  indexing = turn.read_unchanged(file => verify_and_index(file, block_size))
 
   // The wait and the scan may have been long, so this looks again at what both names mean.
-  opened = file.stat()
   fail_if_catalogue(manifest_path)
-  _ = naming.stat_unless_moved(path, opened)
+  turn.fail_if_moved()
   if indexing is :indexed(manifest) {
     io.save(manifest_path, manifest.save())
-    _ = naming.stat_unless_moved(path, opened)
+    turn.fail_if_moved()
   }
 
   indexing

@@ -9,7 +9,7 @@ import /tests/reference
 import ./locate { locate }
 import ./manifests
 import ./samples {
-  AnyBlockSize, StarNumber, corrected, crc_64_nvme, grow_after_first_look, new_star, sealed,
+  AnyBlockSize, StarNumber, corrected, crc_64_nvme, grow_after_looks, new_star, sealed,
 }
 import ./scenes {
   contents, flip_bits, large_catalogue, not_intact, play, refused, run_around, run_repair,
@@ -71,7 +71,7 @@ test "index answers as verify does for a damaged catalogue, and saves nothing" w
 test "a catalogue that changes while it's read isn't indexed"
     with Fs, Disk, FileInfo, FileControl = FakeDisk.new() {
   _ = stars.make("sky", 2, 0)
-  grow_after_first_look()
+  grow_after_looks(2)  // One comes as the turn begins, and one just before the reading.
   expect index("sky", "list", 8) fails io.Error { reason: :changed, .. }
   expect not io.exists("list")
 }

@@ -4,7 +4,7 @@ import system { FakeDisk }
 import server/scenarios { CommandResult, run_command, write_file }
 import /tests/models { report_of }
 import ./index { index }
-import ./samples { grow_after_first_look }
+import ./samples { grow_after_looks }
 import ./scenes { contents, flip_bits, large_catalogue, not_intact, play }
 import ./stars
 
@@ -49,7 +49,7 @@ test "a file that changes while it's compared gets no report"
   _ = stars.make("sky", 2, 0)
   _ = index("sky", "list", 8)
   manifest = manifests.load("list")
-  grow_after_first_look()
+  grow_after_looks(1)
   expect manifests.compare(io.open("sky"), manifest) fails io.Error { reason: :changed, .. }
 }
 

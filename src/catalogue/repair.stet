@@ -3,8 +3,7 @@
 import any_crc { ByteRange, Crc, Manifest, Report }
 import io
 import ./manifests
-import ./refusal { Refusal }
-import ./writing { Target }
+import ./turn { Turn }
 
 // Small blocks are read and written about this many bytes at a time.
 const batch_size = 256 << 10
@@ -43,35 +42,34 @@ pub fn repair(path: Path, manifest_path: Path, spare_path: Path) -> Repair {
     io.File.sync,
   ]
 
-  var target = Target.open_in_turn(path)
-  if io.is_same_file(path, manifest_path) { fail Refusal.same_file }
+  var turn = Turn.wait_to(:write, path, manifest_path)
   manifest = manifests.load(manifest_path)
   spare = io.open(spare_path)
 
-  before = manifests.compare(target.file, manifest)
-  unmended = spare.fail_if_changed(() => copy_blocks(edit target, spare, manifest, before.damaged))
-  var report = sync_and_check(target, manifest, Report { ..before, damaged: unmended })
+  before = manifests.compare(turn.file, manifest)
+  unmended = spare.fail_if_changed(() => copy_blocks(edit turn, spare, manifest, before.damaged))
+  var report = sync_and_check(turn, manifest, Report { ..before, damaged: unmended })
 
   // While a block is damaged, the manifest may be another file's, and the surplus good stars.
   if report.damaged.is_empty() and report.surplus > 0 {
-    target.cut_to(manifest.data_size)
-    report = sync_and_check(target, manifest, Report { damaged: [], surplus: 0 })
+    turn.cut_to(manifest.data_size)
+    report = sync_and_check(turn, manifest, Report { damaged: [], surplus: 0 })
   }
 
   Repair { copied: total_size(before.damaged) - total_size(unmended), report }
 }
 
 // Returns the report on the file once it's on disk, and fails if that's worse than expected.
-fn sync_and_check(target: Target, manifest: Manifest, expected: Report) -> Report {
+fn sync_and_check(turn: Turn, manifest: Manifest, expected: Report) -> Report {
   // Even if this run wrote nothing, an interrupted one may have left writes that aren't yet on
   // disk.
-  target.file.sync()
+  turn.file.sync()
 
   // The report can't be worked out from what was copied, since a gap's zeros may be the right
   // bytes.
-  report = manifests.compare(target.file, manifest)
-  target.fail_if_changed()
-  if has_new_damage(report, expected) { fail target.file.error(:changed) }
+  report = manifests.compare(turn.file, manifest)
+  turn.fail_if_moved_or_changed()
+  if has_new_damage(report, expected) { fail turn.file.error(:changed) }
   report
 }
 
@@ -81,7 +79,7 @@ spec fn is_inside(start: Int, end: Int, ranges: [ByteRange]) -> Bool {
 
 // Copies each damaged block that's sound in the spare, and returns the ranges that are left.
 fn copy_blocks(
-  edit target: Target,
+  edit turn: Turn,
   spare: io.File,
   manifest: Manifest,
   damaged: [ByteRange],
@@ -99,7 +97,7 @@ fn copy_blocks(
       // checked.
       batch = spare.read_exact(start, min(step, end - start)) else fail spare.error(:changed)
       for run in sound_runs(manifest, crc, start, batch) {
-        target.write_at(run.start, batch[run.start - start..run.end - start])
+        turn.write_at(run.start, batch[run.start - start..run.end - start])
         if done < run.start { unmended.push(ByteRange { start: done, end: run.start }) }
         done = run.end
       }

@@ -94,10 +94,10 @@ test "only the damaged blocks are read from the spare"
     with Fs, Disk, FileInfo, FileControl = FakeDisk.new() {
   set_up("0123456789", 2, now: "01X3X56789", spare: "0123456789")
   manifest = manifests.load("list")
-  var target = Target.open_in_turn("sky")
-  damaged = manifests.compare(target.file, manifest).damaged
+  var turn = Turn.wait_to(:write, "sky", "list")
+  damaged = manifests.compare(turn.file, manifest).damaged
   earlier = Disk.read_at.calls.size
-  expect copy_blocks(edit target, io.open("spare"), manifest, damaged).is_empty()
+  expect copy_blocks(edit turn, io.open("spare"), manifest, damaged).is_empty()
   [call] = Disk.read_at.calls[earlier..] else panic("there should be one read")
   expect call.args.at == 2 and call.result == :ok(4)
 }

@@ -36,9 +36,9 @@ pub const crc_64_nvme = Model {
 
 expect reference.bit_at_a_time(crc_64_nvme, "123456789") == 0xae8b_1486_0a79_9888
 
-// The next look at a catalogue of two stars finds it as it was, and later ones find it longer.
-pub fn grow_after_first_look() {
+// The next few looks at a catalogue of two stars find it as it was, and later ones find it longer.
+pub fn grow_after_looks(count: Size) {
   earlier = io.open("sky").stat()
   io.save("sky", sealed([0; 48]))
-  Disk.stat_file.answer_next(:ok(earlier))
+  for _ in 0..count { Disk.stat_file.answer_next(:ok(earlier)) }
 }

@@ -8,7 +8,7 @@ import ./patching { Patch }
 import ./refusal { Refusal }
 import ./shares
 import ./stars { Damage, Star }
-import ./writing { Target }
+import ./turn { Turn }
 
 data Plan {
   star: Patch,
@@ -40,28 +40,27 @@ pub fn set_star(path: Path, manifest_path: Path, number: Size, star: Star) -> u6
     file_changes.Writer.flush,
   ]
 
-  var target = Target.open_in_turn(path)
-  if io.is_same_file(path, manifest_path) { fail Refusal.same_file }
+  var turn = Turn.wait_to(:write, path, manifest_path)
   manifest = manifests.load(manifest_path)
-  plan = target.file.fail_if_changed(() => make_plan(target.file, manifest, number, star))
+  plan = turn.read_unchanged(file => make_plan(file, manifest, number, star))
 
   // The new manifest is written first, so that a full disk or a protected folder stops the command
   // before the catalogue changes. It takes the old one's place when this block ends.
   file_changes.save_by_writer(manifest_path, pending => {
     pending.add(plan.manifest.save())
     pending.flush()
-    target.fail_if_changed()
+    turn.fail_if_moved_or_changed()
     if plan.stand_in is some(stand_in) { io.save(manifest_path, stand_in.save()) }
 
     // The file's end goes first, so that a limit on its size stops the command before the star.
     // A limit can cut a write at any byte, and even a 64-bit CRC can miss nine changed bytes.
-    target.write_at(plan.trailer.at, plan.trailer.after)
-    target.write_at(plan.star.at, plan.star.after)
-    target.file.sync()
-    target.fail_if_changed()
+    turn.write_at(plan.trailer.at, plan.trailer.after)
+    turn.write_at(plan.star.at, plan.star.after)
+    turn.file.sync()
+    turn.fail_if_moved_or_changed()
   })
 
-  target.fail_if_changed()
+  turn.fail_if_moved_or_changed()
   plan.checksum
 }
 
