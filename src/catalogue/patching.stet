@@ -4,7 +4,7 @@ import any_crc { ByteRange, Crc, Manifest }
 // The bytes from `at` on were `before`, and become `after`.
 pub data Patch { at: Size, before: List<u8>, after: List<u8> } where before.size == after.size
 
-fn Patch.end(self) -> Int { @at + @before.size }
+pub fn Patch.end(self) -> Int { @at + @before.size }
 
 // Returns the new checksum of `size` bytes, given their old one. If that was wrong, so is this.
 pub fn Patch.new_checksum(self, crc: Crc, checksum: u64, size: Size) -> u64 {
@@ -31,7 +31,7 @@ pub fn Patch.new_checksum(self, crc: Crc, checksum: u64, size: Size) -> u64 {
 }
 
 // Returns the part that's inside a block, as a patch of that block. It may be empty.
-fn Patch.within(self, block: ByteRange) -> Patch {
+pub fn Patch.within(self, block: ByteRange) -> Patch {
   (start, end) = (max(@at, block.start), min(@end(), block.end))
   if start >= end { return Patch { at: 0, before: [], after: [] } }
   Patch {
@@ -62,7 +62,8 @@ pub fn new_manifest(manifest: Manifest, patches: [Patch]) -> Manifest {
   Manifest.from_checksums(manifest.model, manifest.block_size, manifest.data_size, checksums)
 }
 
-fn new_block_checksum(manifest: Manifest, crc: Crc, k: Size, patches: [Patch]) -> u64 {
+// Returns the checksum of block k once it's patched. `crc` has to be the manifest's.
+pub fn new_block_checksum(manifest: Manifest, crc: Crc, k: Size, patches: [Patch]) -> u64 {
   block = manifest.block(k)
   var checksum = manifest.checksums[k]
   for patch in patches {
@@ -70,46 +71,4 @@ fn new_block_checksum(manifest: Manifest, crc: Crc, k: Size, patches: [Patch]) -
   }
 
   checksum
-}
-
-// Says whether writing two patches could stop at a point where the manifest misses part of the
-// change. Restoring the blocks that fail its check would then leave a mix of old bytes and new.
-pub fn could_hide_a_mix(manifest: Manifest, first: Patch, second: Patch) -> Bool {
-  (crc, touched) = (manifest.crc(), touched_blocks(manifest, [first, second]))
-  for first_part in first.partial_writes() {
-    for second_part in second.partial_writes() {
-      written = [first_part, second_part]
-      var missed = 0
-      for k in touched {
-        if new_block_checksum(manifest, crc, k, written) == manifest.checksums[k] {
-          missed += written.sum(part => part.within(manifest.block(k)).changed_count())
-        }
-      }
-
-      // If it misses the whole change, then all of that was written, and it all stays.
-      if 0 < missed < first.changed_count() + second.changed_count() { return true }
-    }
-  }
-
-  false
-}
-
-// Returns what may be left of a write. A failure keeps its start, and a power cut either end.
-fn Patch.partial_writes(self) -> List<Patch> {
-  var parts = List<Patch>()
-  for cut in 0..@before.size {
-    parts.push(Patch { ..self, after: @after[..cut] + @before[cut..] })
-    parts.push(Patch { ..self, after: @before[..cut] + @after[cut..] })
-  }
-
-  parts
-}
-
-fn Patch.changed_count(self) -> Int {
-  var count = 0
-  for k, byte in @before {
-    if byte != @after[k] { count += 1 }
-  }
-
-  count
 }

@@ -1,5 +1,6 @@
 // `set-star` corrects one star in place. The manifest is only replaced once the catalogue is on
 // disk, so until then it describes the old catalogue, and `repair` can go back to that.
+// stand_in.stet covers a manifest that's too weak for this.
 import any_crc { Manifest }
 import file_changes
 import io
@@ -7,15 +8,15 @@ import ./manifests
 import ./patching { Patch }
 import ./refusal { Refusal }
 import ./shares
+import ./stand_in
 import ./stars { Damage, Star }
 import ./turn { Turn }
 
 data Plan {
   star: Patch,
   trailer: Patch,
-  checksum: u64,        // the catalogue's new one
-  manifest: Manifest,   // of the new catalogue
-  stand_in: Manifest?,  // of the old one, if its own is too weak to undo a partial write
+  checksum: u64,       // the catalogue's new one
+  manifest: Manifest,  // of the new catalogue
 }
 
 // Returns the catalogue's new checksum, once both files are on disk.
@@ -50,7 +51,7 @@ pub fn set_star(path: Path, manifest_path: Path, number: Size, star: Star) -> u6
     pending.add(plan.manifest.save())
     pending.flush()
     turn.fail_if_moved_or_changed()
-    if plan.stand_in is some(stand_in) { io.save(manifest_path, stand_in.save()) }
+    stand_in.save_if_needed(manifest_path, manifest, plan.star, plan.trailer)
 
     // The file's end goes first, so that a limit on its size stops the command before the star.
     // A limit can cut a write at any byte, and even a 64-bit CRC can miss nine changed bytes.
@@ -80,21 +81,7 @@ fn make_plan(file: io.File, manifest: Manifest, number: Size, new_star: Star) ->
   trailer = Patch { at: checked_size, before: stored.le_bytes(), after: checksum.le_bytes() }
 
   fail_if_damaged(file, manifest, [star, trailer])
-  is_too_weak = patching.could_hide_a_mix(manifest, star, trailer)
-  Plan {
-    star,
-    trailer,
-    checksum,
-    manifest: patching.new_manifest(manifest, [star, trailer]),
-    stand_in: if is_too_weak { manifest_from_checksum(stored, size) } else { none },
-  }
-}
-
-// Makes a strong manifest without reading the catalogue. One block has all that its checksum
-// covers, and the other has the checksum itself.
-fn manifest_from_checksum(checksum: u64, size: Size) -> Manifest {
-  checksums: List<u64> = [checksum, stars.crc.checksum(checksum.le_bytes())]
-  Manifest.from_checksums(stars.crc.model, size - stars.checksum_size, size, checksums)
+  Plan { star, trailer, checksum, manifest: patching.new_manifest(manifest, [star, trailer]) }
 }
 
 // The new checksums are worked out from the old bytes, so those have to be right. So does the rest

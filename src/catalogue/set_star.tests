@@ -1,12 +1,10 @@
-// Tests of `set-star`. Those of its turn are in turn.tests.
+// Tests of `set-star`. Those of its turn and its stand-in are in turn.tests and stand_in.tests.
 import any_crc { Crc }
 import codec
 import file_details
 import system { FakeDisk }
-import server/scenarios {
-  CommandResult, main_host, power_loss, read_file_bytes, run_command, write_file,
-}
-import /tests/models { AnyModel, xmodem }
+import server/scenarios { CommandResult, power_loss, read_file_bytes, run_command, write_file }
+import /tests/models { AnyModel }
 import ./locate { locate }
 import ./repair { repair }
 import ./samples { AnyBlockSize, StarNumber, corrected, crc_64_nvme, new_star, new_star_bytes }
@@ -222,66 +220,6 @@ test "with any manifest, a failure at any change to the disk can be repaired" (
   }
 
   panic("the star was never set")
-}
-
-test "a stopped set-star can be repaired even if the manifest's CRC misses the new star"
-    with scenarios {
-  // Adding CRC-32's polynomial leaves its checksum as it was. So the manifest misses either the
-  // whole star, or just the half on one side of a sector's end.
-  (missed, noticed) = ("410671db01000000", "0100000000000000")
-  difference = each(missed + missed, missed + noticed, noticed + missed)
-  play(() => {
-    sky = saved_catalogue(70)
-    write_file("spare", sky)
-    write_file("list", Manifest.of(Crc.new(any_crc.crc_32), 100, sky).save())
-    var star = codec.from_hex(difference) else panic("that isn't hex")
-    for k in 0..16 { star[k] ^= sky[504 + k] }
-    expected = corrected(sky, 31, star)
-
-    if simulate(() => run_set_star(31, codec.hex(star))).stdout != "" {
-      power_loss()
-      expect contents("sky") == expected
-      expect contents("list") == Manifest.of(Crc.new(any_crc.crc_32), 100, expected).save()
-    }
-
-    expect run_repair().stdout.ends_with("\nintact\n")
-    expect contents("sky") == sky or contents("sky") == expected
-  })
-}
-
-test "only a weak manifest gets a stand-in, which describes the old catalogue"
-    with Fs, Disk, FileInfo, FileControl = FakeDisk.new() {
-  parity = any_crc.Model { ..any_crc.crc_32, width: 1, polynomial: 1, initial: 0, final_mask: 0 }
-  model = each(parity, any_crc.crc_32, any_crc.crc_64_xz)
-  set_up(3, any_crc.Crc.new(model), each(1, 20, 65536))
-  plan = make_plan(io.open("sky"), manifests.load("list"), 1, sample_star)
-  expect plan.stand_in
-    == if model == parity { some(Manifest.of(stars.crc, 56, io.read("sky"))) } else { none }
-}
-
-fn limit_file_size(size: Size) {
-  main_host().edit_disk(disk => { disk.max_file_size = size })
-}
-
-test "a set-star that fails can leave the stand-in, and one that succeeds keeps the weak manifest"
-    with scenarios {
-  crc_8 = any_crc.Model { ..xmodem, width: 8, polynomial: 7 }
-  star = "{"0".repeat(31)}1"
-  play(() => {
-    sky = large_catalogue()
-    weak = Manifest.of(Crc.new(crc_8), 65536, sky).save()
-    write_file("list", weak)
-    limit_file_size(100_000)
-    expect run_set_star(0, star).exit_code == 2 and contents("sky") == sky
-    expect contents("list").size == 96
-    expect contents("list") == Manifest.of(Crc.new(any_crc.crc_64_xz), 1_600_056, sky).save()
-    expect run_command("locate sky list") == CommandResult { stdout: "intact\n" }
-
-    limit_file_size(1 << 30)
-    write_file("list", weak)
-    expect run_set_star(0, star) == was_set(0, "0f94021e6d5e6e15")
-    expect contents("list") == Manifest.of(Crc.new(crc_8), 65536, contents("sky")).save()
-  })
 }
 
 // When something else changes the catalogue
