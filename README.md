@@ -199,7 +199,7 @@ seconds proving that the two kinds of lanes agree.
 These hold for every model that `Crc.new` accepts, and for data of any length.
 - `Crc.new` accepts a model exactly when its width is from 1 to 64 and its numbers fit that width.
 - `checksum` equals the bit-at-a-time calculation in definition.stet, and fits the width. That covers
-  building the tables, the scalar lanes, the vector lanes and their short first block.
+  building the tables, the scalar lanes, the vector lanes and their short first tile.
 - Given the true checksums of the pieces and the second one's true size, `update` and `combine` give
   the checksum of the whole, even if a piece is empty. `parallel_checksum` gives it too.
 - If you overwrite some bytes, you can work out the new checksum without reading the rest of the data.

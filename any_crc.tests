@@ -42,7 +42,7 @@ test "every width and bit order equals the bit-at-a-time checksum at every short
   }
 }
 
-test "every width and bit order equals the bit-at-a-time checksum around the ends of blocks" {
+test "every width and bit order equals the bit-at-a-time checksum around the ends of tiles" {
   var rng = random.new(8)
   crc = each_shape_of_crc(edit rng)
   bytes = rng.bytes(1600)

@@ -8,7 +8,8 @@ part proofs/planes
 
 import ./scanner { row_size }
 
-pub const block_size = 8 * row_size
+// A *tile* is the eight rows of input that the wide scanner takes in one step.
+pub const tile_size = 8 * row_size
 
 // It's one vector with AVX-512, and two with AVX2.
 pub type Row = [u8; row_size]
@@ -39,26 +40,26 @@ pub inline fn transpose<n>(rows: [[u64; n]; 8]) -> [[u64; n]; 8] {
   halves
 }
 
-// Says where in a block a lane's word is. A lane is the same place in each of the planes.
+// Says where in a tile a lane's word is. A lane is the same place in each of the planes.
 pub spec fn word_at(lane: Int) -> Int { row_size * (lane % 8) + 8 * (lane / 8) }
 
-// Transposes a block of input. It has quicker ways to do two of the exchanges.
-pub inline fn planes_of(block: [u8]) -> Planes {
-  require block.size == block_size
+// Transposes a tile of input. It has quicker ways to do two of the exchanges.
+pub inline fn planes_of(tile: [u8]) -> Planes {
+  require tile.size == tile_size
 
   claim every j in 0..8 {
-    every lane in 0..row_size { result[j][lane] == block[word_at(lane) + j] }
+    every lane in 0..row_size { result[j][lane] == tile[word_at(lane) + j] }
   }
 
-  bytes = load_and_exchange_bytes(block)
+  bytes = load_and_exchange_bytes(tile)
   halves = exchange_halves(bytes)
   words = exchange(halves, 2)
   var planes: Planes = [[0; row_size]; 8]
   for j in 0..8 {
     prove every lane in 0..row_size {
-      byte_of(words[j][lane / 8], lane % 8) == block[word_at(lane) + j]
+      byte_of(words[j][lane / 8], lane % 8) == tile[word_at(lane) + j]
     } by {
-      block_is_transposed(block, bytes, halves, words, lane / 8, j, lane % 8)
+      tile_is_transposed(tile, bytes, halves, words, lane / 8, j, lane % 8)
     }
 
     planes[j] = row_of(words[j])
@@ -115,11 +116,11 @@ inline fn blend(even: u64, odd: u64, gap: Gap) -> u64 {
 }
 
 // The exchange with a gap of 1. Loading a word from one byte earlier or later saves shifting it.
-inline fn load_and_exchange_bytes(block: [u8]) -> [[u64; 8]; 8] {
-  require block.size == block_size
+inline fn load_and_exchange_bytes(tile: [u8]) -> [[u64; 8]; 8] {
+  require tile.size == tile_size
 
   claim every r in 0..8 {
-    every k in 0..8 { is_loaded(result[r][k], block, r, k) }
+    every k in 0..8 { is_loaded(result[r][k], tile, r, k) }
   }
 
   var out = [[u64(0); 8]; 8]
@@ -127,10 +128,10 @@ inline fn load_and_exchange_bytes(block: [u8]) -> [[u64; 8]; 8] {
     first = row_size * (r - r % 2) + r % 2
     second = first + row_size - 1
     for k in 0..8 {
-      invariant every c in 0..k { is_loaded(out[r][c], block, r, c) }
+      invariant every c in 0..k { is_loaded(out[r][c], tile, r, c) }
 
-      proof loading_exchanges(block, r, k, first + 8 * k, second + 8 * k)
-      out[r][k] = blend(block.load_le64(first + 8 * k), block.load_le64(second + 8 * k), 1)
+      proof loading_exchanges(tile, r, k, first + 8 * k, second + 8 * k)
+      out[r][k] = blend(tile.load_le64(first + 8 * k), tile.load_le64(second + 8 * k), 1)
     }
   }
 

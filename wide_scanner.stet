@@ -1,14 +1,14 @@
 // Scans long input in 64 lanes at once, with vector instructions.
 //
-// Input comes in *blocks* of 64 words, and in one step each lane takes its own word of a block,
+// Input comes in *tiles* of 64 words, and in one step each lane takes its own word of a tile,
 // just as the lanes of scanner.stet do. But the quick way for a vector to look things up is by
-// nibbles, in a table of 16 bytes. So a block is turned into eight *planes*, where plane j has byte
+// nibbles, in a table of 16 bytes. So a tile is turned into eight *planes*, where plane j has byte
 // j of every lane. Each nibble of a word then has a table for each plane of the register, and a
 // narrow CRC has fewer planes to work out.
 part proofs/wide_scanner
 
 import ./division { Divisor, fits_bytes }
-import ./planes { Planes, Row, block_size, planes_of, transpose, word_at }
+import ./planes { Planes, Row, tile_size, planes_of, transpose, word_at }
 import ./scanner { Images, Scanner, are_images, row_size }
 
 // A row's lanes are looked up in *groups*, and each group reads its own part of a table.
@@ -19,18 +19,18 @@ const group_count = row_size / group_size
 const page_size = 4096
 const window_size = 8 * page_size
 
-const no_input = [u8(0); block_size]
+const no_input = [u8(0); tile_size]
 
 // Item [j][i] says what each value of a word's nibble i adds to byte j of a later register.
-type BlockTable = [[Row; 16]; 8]
+type TileTable = [[Row; 16]; 8]
 
 // Says how many words a table moves each group's registers ahead.
 type Distances = [Size; group_count]
 
-const onward_distances: Distances = [block_size / 8; group_count]
+const onward_distances: Distances = [tile_size / 8; group_count]
 const gathering_distances: Distances = [7, 5, 3, 1]
 
-spec fn is_block_table(table: [[Row; 16]], divisor: Divisor, distances: Distances) -> Bool {
+spec fn is_tile_table(table: [[Row; 16]], divisor: Divisor, distances: Distances) -> Bool {
   opaque
 
   table.size == 8 and has_groups(table, divisor, distances, group_count)
@@ -40,15 +40,15 @@ pub type WideScanner {
   pub readonly divisor: ProofOnly<Divisor>,
   // How many of a register's low bytes the CRC's width takes. The others are always zero.
   plane_count: Int,
-  // Moves each lane on to its word of the next block.
-  onward: BlockTable,
-  // Is for the last block. It moves each group's two words of a row to just before and just after
+  // Moves each lane on to its word of the next tile.
+  onward: TileTable,
+  // Is for the last tile. It moves each group's two words of a row to just before and just after
   // that row's end, so that the groups can be added together.
-  gathering: BlockTable,
+  gathering: TileTable,
 }
   claim @divisor.fits(8 * @plane_count)
-  claim is_block_table(@onward, @divisor, onward_distances)
-  claim is_block_table(@gathering, @divisor, gathering_distances)
+  claim is_tile_table(@onward, @divisor, onward_distances)
+  claim is_tile_table(@gathering, @divisor, gathering_distances)
 
 pub fn WideScanner.new(scanner: Scanner, width: Int) -> WideScanner {
   proved require scanner.divisor.fits(width)
@@ -57,16 +57,16 @@ pub fn WideScanner.new(scanner: Scanner, width: Int) -> WideScanner {
   WideScanner {
     divisor: scanner.divisor,
     plane_count: width.ceil_div(8),
-    onward: block_table(scanner, onward_distances),
-    gathering: block_table(scanner, gathering_distances),
+    onward: tile_table(scanner, onward_distances),
+    gathering: tile_table(scanner, gathering_distances),
   }
 }
 
-fn block_table(scanner: Scanner, distances: Distances) -> BlockTable {
-  claim is_block_table(result, scanner.divisor, distances)
+fn tile_table(scanner: Scanner, distances: Distances) -> TileTable {
+  claim is_tile_table(result, scanner.divisor, distances)
 
   spec divisor = scanner.divisor
-  var table: BlockTable = [[[0; row_size]; 16]; 8]
+  var table: TileTable = [[[0; row_size]; 16]; 8]
   for group, distance in distances {
     images = scanner.images_after(distance)
     for nibble in 0..16 {
@@ -161,48 +161,42 @@ pub fn WideScanner.scan(self, scanner: Scanner, start: u64, bytes: [u8]) -> u64 
   claim result == @divisor.after(start, bytes)
   claim never allocates
 
-  if bytes.size < block_size { return scanner.scan(start, bytes) }
+  if bytes.size < tile_size { return scanner.scan(start, bytes) }
 
-  // A few odd bytes aren't worth a block of their own.
-  odd_size = bytes.size % block_size
+  // A few odd bytes aren't worth a tile of their own.
+  odd_size = bytes.size % tile_size
   lead = if odd_size < row_size { odd_size } else { 0 }
   register = if lead > 0 { scanner.scan(start, bytes[..lead]) } else { start }
   proof scan_goes_on(@divisor, start, bytes, lead, bytes.size)
   match @plane_count {
-    1 => scan_blocks<1>(self, scanner, register, bytes[lead..])
-    2 => scan_blocks<2>(self, scanner, register, bytes[lead..])
-    3 => scan_blocks<3>(self, scanner, register, bytes[lead..])
-    4 => scan_blocks<4>(self, scanner, register, bytes[lead..])
-    else => scan_blocks<8>(self, scanner, register, bytes[lead..])
+    1 => scan_tiles<1>(self, scanner, register, bytes[lead..])
+    2 => scan_tiles<2>(self, scanner, register, bytes[lead..])
+    3 => scan_tiles<3>(self, scanner, register, bytes[lead..])
+    4 => scan_tiles<4>(self, scanner, register, bytes[lead..])
+    else => scan_tiles<8>(self, scanner, register, bytes[lead..])
   }
 }
 
-// Scans with registers of `n` planes. The first block may be short, but needs a word for `start`.
-simd fn scan_blocks<n>(wide: WideScanner, scanner: Scanner, start: u64, bytes: [u8]) -> u64 {
-  require n <= 8, bytes.size >= block_size, (bytes.size - 1) % block_size + 1 >= 8
+// Scans with registers of `n` planes. The first tile may be short, but needs a word for `start`.
+simd fn scan_tiles<n>(wide: WideScanner, scanner: Scanner, start: u64, bytes: [u8]) -> u64 {
+  require n <= 8, bytes.size >= tile_size, (bytes.size - 1) % tile_size + 1 >= 8
 
   proved require scanner.divisor == wide.divisor, wide.divisor.fits(8 * n)
   claim result == wide.divisor.after(start, bytes)
 
-  // Leading zeros leave a register of zero as it is, so they can fill up the first block. Copying a
-  // whole block's worth of bytes after them is quicker than copying a number that varies.
-  first_size = (bytes.size - 1) % block_size + 1
-  padding = block_size - first_size
-  var padded = [u8(0); 2 * block_size]
-  padded[padding..padding + block_size].copy_from(bytes[..block_size])
+  // Leading zeros leave a register of zero as it is, so they can fill up the first tile. Copying a
+  // whole tile's worth of bytes after them is quicker than copying a number that varies.
+  first_size = (bytes.size - 1) % tile_size + 1
+  padding = tile_size - first_size
+  var padded = [u8(0); 2 * tile_size]
+  padded[padding..padding + tile_size].copy_from(bytes[..tile_size])
   padded.store_le64(padding, start ^ bytes.load_le64(0))
 
   // The last step is in the loop too, so that the machine code has just one copy of a step.
-  var registers = planes_of(padded[..block_size])
-  proof first_block_goes_in(
-    wide.divisor,
-    start,
-    bytes[..first_size],
-    padded[..block_size],
-    registers,
-  )
-  for at in first_size..=bytes.size by block_size {
-    invariant (bytes.size - at) % block_size == 0
+  var registers = planes_of(padded[..tile_size])
+  proof first_tile_goes_in(wide.divisor, start, bytes[..first_size], padded[..tile_size], registers)
+  for at in first_size..=bytes.size by tile_size {
+    invariant (bytes.size - at) % tile_size == 0
 
     // The lanes stand for the remainder so far. After the last step, they do so in gathered form.
     invariant if at <= bytes.size {
@@ -214,15 +208,15 @@ simd fn scan_blocks<n>(wide: WideScanner, scanner: Scanner, start: u64, bytes: [
 
     spec before = registers
     fetch_ahead(bytes, at - first_size)
-    has_more = at + block_size <= bytes.size
+    has_more = at + tile_size <= bytes.size
     table = if has_more { wide.onward[..] } else { wide.gathering[..] }
-    block = if has_more { bytes[at..at + block_size] } else { no_input[..] }
-    registers = step<n>(table, registers, block)
+    tile = if has_more { bytes[at..at + tile_size] } else { no_input[..] }
+    registers = step<n>(table, registers, tile)
     proof {
       if has_more {
-        block_goes_in(wide.divisor, table, n, start, bytes, at, before, registers)
+        tile_goes_in(wide.divisor, table, n, start, bytes, at, before, registers)
       } else {
-        lanes_are_gathered(wide.divisor, table, n, block, before, registers)
+        lanes_are_gathered(wide.divisor, table, n, tile, before, registers)
       }
     }
   }
@@ -235,7 +229,7 @@ simd fn scan_blocks<n>(wide: WideScanner, scanner: Scanner, start: u64, bytes: [
 inline fn fetch_ahead(bytes: [u8], at: Size) {
   for r in 0..8 { bytes.prefetch(at + page_size + row_size * r) }
 
-  // Memory is nearly half again as fast when several pages are read side by side. So each block
+  // Memory is nearly half again as fast when several pages are read side by side. So each tile
   // also asks for a row from every page of the next window. For short input, that's too much of a
   // guess.
   if bytes.size >= window_size {
@@ -246,13 +240,13 @@ inline fn fetch_ahead(bytes: [u8], at: Size) {
   }
 }
 
-// Moves each lane's register ahead as the table says, and XORs in its word of the block.
-inline fn step<n>(table: [[Row; 16]], registers: Planes, block: [u8]) -> Planes {
-  require n <= 8, table.size == 8, block.size == block_size
+// Moves each lane's register ahead as the table says, and XORs in its word of the tile.
+inline fn step<n>(table: [[Row; 16]], registers: Planes, tile: [u8]) -> Planes {
+  require n <= 8, table.size == 8, tile.size == tile_size
 
-  claim has_sums(result, table, n, registers, block, 8)
+  claim has_sums(result, table, n, registers, tile, 8)
 
-  var advanced = planes_of(block)
+  var advanced = planes_of(tile)
   for i in 0..8 {
     var low = [u8(0); row_size], high = [u8(0); row_size]
     for k in 0..row_size { low[k] = registers[i][k] & 15 }
@@ -263,7 +257,7 @@ inline fn step<n>(table: [[Row; 16]], registers: Planes, block: [u8]) -> Planes 
           advanced[p][lane] == lane_sum(
             table,
             registers,
-            block,
+            tile,
             p,
             lane,
             if p < j { i + 1 } else if p < n { i } else { 0 },
@@ -274,7 +268,7 @@ inline fn step<n>(table: [[Row; 16]], registers: Planes, block: [u8]) -> Planes 
       for k in 0..row_size {
         invariant every lane in 0..row_size {
           advanced[j][lane]
-            == lane_sum(table, registers, block, j, lane, if lane < k { i + 1 } else { i })
+            == lane_sum(table, registers, tile, j, lane, if lane < k { i + 1 } else { i })
         }
 
         advanced[j][k] ^= look_up(table[j][2 * i], k, low[k])
@@ -294,7 +288,7 @@ inline fn look_up(table: Row, lane: Size, nibble: u8) -> u8 {
   if nibble < 128 { table[(lane & 48) + Int(nibble & 15)] } else { 0 }
 }
 
-// Adds up the lanes that the gathering table has left, as one register at the end of the block.
+// Adds up the lanes that the gathering table has left, as one register at the end of the tile.
 inline fn merge_lanes<n>(scanner: Scanner, registers: Planes) -> u64 {
   require n <= 8
 

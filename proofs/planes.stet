@@ -23,14 +23,14 @@ spec fn is_exchanged<n>(word: u64, rows: [[u64; n]; 8], r: Int, k: Int, gap: Gap
   }
 }
 
-// The same, for a gap of 1 and the rows of a block.
-spec fn is_loaded(word: u64, block: [u8], r: Int, k: Int) -> Bool {
+// The same, for a gap of 1 and the rows of a tile.
+spec fn is_loaded(word: u64, tile: [u8], r: Int, k: Int) -> Bool {
   opaque
 
-  require block.size == block_size, 0 <= r < 8, 0 <= k < 8
+  require tile.size == tile_size, 0 <= r < 8, 0 <= k < 8
 
   every j in 0..8 {
-    byte_of(word, j) == block[row_size * traded(r, j, 1) + 8 * k + traded(j, r, 1)]
+    byte_of(word, j) == tile[row_size * traded(r, j, 1) + 8 * k + traded(j, r, 1)]
   }
 }
 
@@ -79,17 +79,17 @@ proof fn pair_trades(mine: u64, other: u64, r: Int, j: Int, gap: Gap) {
   claim byte_of(word, j) == byte_of(if stays { mine } else { other }, traded(j, r, gap)) by bits
 }
 
-proof fn loading_exchanges(block: [u8], r: Int, k: Int, first: Int, second: Int) {
-  require block.size == block_size, 0 <= r < 8, 0 <= k < 8
+proof fn loading_exchanges(tile: [u8], r: Int, k: Int, first: Int, second: Int) {
+  require tile.size == tile_size, 0 <= r < 8, 0 <= k < 8
   require first == row_size * (r - r % 2) + r % 2 + 8 * k, second == first + row_size - 1
 
-  spec word = blend(block.load_le64(first), block.load_le64(second), 1)
-  claim is_loaded(word, block, r, k)
+  spec word = blend(tile.load_le64(first), tile.load_le64(second), 1)
+  claim is_loaded(word, tile, r, k)
 
   prove every j in 0..8 {
-    byte_of(word, j) == block[row_size * traded(r, j, 1) + 8 * k + traded(j, r, 1)]
+    byte_of(word, j) == tile[row_size * traded(r, j, 1) + 8 * k + traded(j, r, 1)]
   } by {
-    blended_byte(block.load_le64(first), block.load_le64(second), 1, j)
+    blended_byte(tile.load_le64(first), tile.load_le64(second), 1, j)
   }
 }
 
@@ -132,8 +132,8 @@ proof fn exchanges_transpose<n>(
   unfold is_exchanged(bytes[row_2][k], rows, row_2, k, 1)
 }
 
-proof fn block_is_transposed(
-  block: [u8],
+proof fn tile_is_transposed(
+  tile: [u8],
   bytes: [[u64; 8]; 8],
   halves: [[u64; 8]; 8],
   pairs: [[u64; 8]; 8],
@@ -141,15 +141,15 @@ proof fn block_is_transposed(
   j: Int,
   r: Int,
 ) {
-  require block.size == block_size, 0 <= k < 8, 0 <= j < 8, 0 <= r < 8
-  require every i in 0..8 { is_loaded(bytes[i][k], block, i, k) }
+  require tile.size == tile_size, 0 <= k < 8, 0 <= j < 8, 0 <= r < 8
+  require every i in 0..8 { is_loaded(bytes[i][k], tile, i, k) }
   require every i in 0..8 { is_exchanged(halves[i][k], bytes, i, k, 4) }
   require is_exchanged(pairs[j][k], halves, j, k, 2)
 
-  claim byte_of(pairs[j][k], r) == block[row_size * r + 8 * k + j]
+  claim byte_of(pairs[j][k], r) == tile[row_size * r + 8 * k + j]
 
   (row_1, place_1) = (traded(j, r, 2), traded(r, j, 2))
   (row_2, place_2) = (traded(row_1, place_1, 4), traded(place_1, row_1, 4))
   prove traded(row_2, place_2, 1) == r and traded(place_2, row_2, 1) == j by bits
-  unfold is_loaded(bytes[row_2][k], block, row_2, k)
+  unfold is_loaded(bytes[row_2][k], tile, row_2, k)
 }

@@ -18,7 +18,7 @@ spec fn nibble_entry(divisor: Divisor, distance: Int, nibble: Int, value: Int) -
   divisor.after_zeros(u64(value) <<% (4 * nibble), 8 * distance)
 }
 
-// Says whether this is item [j][nibble] of a block table, as far as its first `count` groups.
+// Says whether this is item [j][nibble] of a tile table, as far as its first `count` groups.
 spec fn has_entries(
   row: Row,
   divisor: Divisor,
@@ -144,20 +144,16 @@ spec fn lane_word(planes: Planes, lane: Int) -> u64 {
 spec fn lane_sum(
   table: [[Row; 16]],
   registers: Planes,
-  block: [u8],
+  tile: [u8],
   j: Int,
   lane: Int,
   count: Int,
 ) -> u8 {
-  require table.size == 8,
-    block.size == block_size,
-    0 <= j < 8,
-    0 <= lane < row_size,
-    0 <= count <= 8
+  require table.size == 8, tile.size == tile_size, 0 <= j < 8, 0 <= lane < row_size, 0 <= count <= 8
 
-  if count == 0 { return block[word_at(lane) + j] }
+  if count == 0 { return tile[word_at(lane) + j] }
   (i, byte) = (count - 1, registers[count - 1][lane])
-  lane_sum(table, registers, block, j, lane, i)
+  lane_sum(table, registers, tile, j, lane, i)
     ^ (look_up(table[j][2 * i], lane, byte & 15) ^ look_up(table[j][2 * i + 1], lane, byte >> 4))
 }
 
@@ -166,16 +162,16 @@ spec fn has_sums(
   table: [[Row; 16]],
   n: Int,
   registers: Planes,
-  block: [u8],
+  tile: [u8],
   count: Int,
 ) -> Bool {
   opaque
 
-  require table.size == 8, block.size == block_size, 0 <= count <= 8
+  require table.size == 8, tile.size == tile_size, 0 <= count <= 8
 
   every j in 0..8 {
     every lane in 0..row_size {
-      sums[j][lane] == lane_sum(table, registers, block, j, lane, if j < n { count } else { 0 })
+      sums[j][lane] == lane_sum(table, registers, tile, j, lane, if j < n { count } else { 0 })
     }
   }
 }
@@ -195,7 +191,7 @@ proof fn nibble_is_looked_up(
   nibble: Int,
   value: u8,
 ) {
-  require is_block_table(table, divisor, distances), table.size == 8
+  require is_tile_table(table, divisor, distances), table.size == 8
   require 0 <= j < 8, 0 <= lane < row_size, 0 <= nibble < 16, value < 16
 
   claim look_up(table[j][nibble], lane, value) == byte_of(
@@ -205,7 +201,7 @@ proof fn nibble_is_looked_up(
 
   at = group_size * (lane / group_size) + value
   prove at / group_size == lane / group_size and at % group_size == value
-  unfold is_block_table(table, divisor, distances)
+  unfold is_tile_table(table, divisor, distances)
   prove table[j][nibble][at]
     == byte_of(nibble_entry(divisor, distances[lane / group_size], nibble, value), j)
 }
@@ -215,28 +211,28 @@ proof fn lookups_add_up(
   divisor: Divisor,
   distances: Distances,
   registers: Planes,
-  block: [u8],
+  tile: [u8],
   j: Int,
   lane: Int,
   count: Int,
 ) {
-  require is_block_table(table, divisor, distances), table.size == 8, block.size == block_size
+  require is_tile_table(table, divisor, distances), table.size == 8, tile.size == tile_size
   require 0 <= j < 8, 0 <= lane < row_size, 0 <= count <= 8
 
   spec word = lane_word(registers, lane)
   spec distance = 8 * distances[lane / group_size]
-  claim lane_sum(table, registers, block, j, lane, count)
+  claim lane_sum(table, registers, tile, j, lane, count)
     == byte_of(divisor.after_zeros(word & low_bits(8 * count), distance), j)
-      ^ block[word_at(lane) + j]
+      ^ tile[word_at(lane) + j]
 
   if count == 0 {
     zeros_keep_zero(divisor, distance)
   } else {
     (i, byte) = (count - 1, byte_of(word, count - 1))
-    lookups_add_up(table, divisor, distances, registers, block, j, lane, i)
+    lookups_add_up(table, divisor, distances, registers, tile, j, lane, i)
     nibble_is_looked_up(table, divisor, distances, j, lane, 2 * i, byte & 15)
     nibble_is_looked_up(table, divisor, distances, j, lane, 2 * i + 1, byte >> 4)
-    nibbles_join(divisor, distance, word, i, j, block[word_at(lane) + j])
+    nibbles_join(divisor, distance, word, i, j, tile[word_at(lane) + j])
   }
 }
 
@@ -269,34 +265,34 @@ proof fn lane_steps(
   distances: Distances,
   n: Int,
   before: Planes,
-  block: [u8],
+  tile: [u8],
   registers: Planes,
   lane: Int,
 ) {
-  require is_block_table(table, divisor, distances), table.size == 8, block.size == block_size
-  require divisor.fits(8 * n), has_sums(registers, table, n, before, block, 8)
+  require is_tile_table(table, divisor, distances), table.size == 8, tile.size == tile_size
+  require divisor.fits(8 * n), has_sums(registers, table, n, before, tile, 8)
   require 0 <= lane < row_size, distances[lane / group_size] > 0
 
   spec moved = divisor.after_zeros(lane_word(before, lane), 8 * distances[lane / group_size])
-  spec input = block.load_le64(word_at(lane))
+  spec input = tile.load_le64(word_at(lane))
   claim lane_word(registers, lane) == moved ^ input
 
-  loaded_word_has_bytes(block, word_at(lane))
+  loaded_word_has_bytes(tile, word_at(lane))
   zeros_leave_it_narrow(divisor, lane_word(before, lane), 8 * distances[lane / group_size], n)
   prove lane_word(before, lane) & low_bits(64) == lane_word(before, lane) by bits
   prove every j in 0..8 { registers[j][lane] == byte_of(moved ^ input, j) } by {
     byte_of_sum(moved, input, j)
     if j < n {
-      lookups_add_up(table, divisor, distances, before, block, j, lane, 8)
+      lookups_add_up(table, divisor, distances, before, tile, j, lane, 8)
     } else {
       high_byte_is_zero(moved, n, j)
     }
   }
 }
 
-// A whole block
+// A whole tile
 
-// Says which lane takes word k of a block.
+// Says which lane takes word k of a tile.
 spec fn lane_of(k: Int) -> Int {
   opaque
 
@@ -307,7 +303,7 @@ spec fn lane_of(k: Int) -> Int {
   8 * (k % 8) + k / 8
 }
 
-// Returns the register that the lanes of a block's first `count` words stand for, which is what
+// Returns the register that the lanes of a tile's first `count` words stand for, which is what
 // they'd leave if they were words of input.
 spec fn merged(divisor: Divisor, registers: Planes, count: Int) -> u64 {
   require 0 <= count <= 64
@@ -319,28 +315,28 @@ spec fn merged(divisor: Divisor, registers: Planes, count: Int) -> u64 {
   )
 }
 
-proof fn planes_are_input(divisor: Divisor, block: [u8], registers: Planes, count: Int) {
-  require block.size == block_size, 0 <= count <= 64
+proof fn planes_are_input(divisor: Divisor, tile: [u8], registers: Planes, count: Int) {
+  require tile.size == tile_size, 0 <= count <= 64
   require every j in 0..8 {
-    every lane in 0..row_size { registers[j][lane] == block[word_at(lane) + j] }
+    every lane in 0..row_size { registers[j][lane] == tile[word_at(lane) + j] }
   }
 
-  claim merged(divisor, registers, count) == divisor.after(0, block[..8 * count])
+  claim merged(divisor, registers, count) == divisor.after(0, tile[..8 * count])
 
   if count > 0 {
     k = count - 1
-    planes_are_input(divisor, block, registers, k)
-    word_goes_in(divisor, 0, block, 0, 8 * k)
+    planes_are_input(divisor, tile, registers, k)
+    word_goes_in(divisor, 0, tile, 0, 8 * k)
   }
 }
 
-proof fn padding_is_ignored(divisor: Divisor, block: [u8], padding: Int) {
-  require 0 <= padding <= block.size, every at in 0..padding { block[at] == 0 }
+proof fn padding_is_ignored(divisor: Divisor, tile: [u8], padding: Int) {
+  require 0 <= padding <= tile.size, every at in 0..padding { tile[at] == 0 }
 
-  claim divisor.after(0, block[..padding]) == 0
+  claim divisor.after(0, tile[..padding]) == 0
 
   if padding > 0 {
-    padding_is_ignored(divisor, block, padding - 1)
+    padding_is_ignored(divisor, tile, padding - 1)
     zeros_keep_zero(divisor, 1)
   }
 }
@@ -352,64 +348,62 @@ proof fn scan_splits(divisor: Divisor, start: u64, bytes: [u8], cut: Int) {
     == divisor.after(divisor.after(start, bytes[..cut]), bytes[cut..])
 }
 
-proof fn first_block_goes_in(
+proof fn first_tile_goes_in(
   divisor: Divisor,
   start: u64,
   bytes: [u8],
-  block: [u8],
+  tile: [u8],
   registers: Planes,
 ) {
-  spec padding = block_size - bytes.size
+  spec padding = tile_size - bytes.size
 
-  require block.size == block_size, 8 <= bytes.size <= block_size
-  require every at in 0..padding { block[at] == 0 }
-  require block.load_le64(padding) == start ^ bytes.load_le64(0), block[padding + 8..] == bytes[8..]
+  require tile.size == tile_size, 8 <= bytes.size <= tile_size
+  require every at in 0..padding { tile[at] == 0 }
+  require tile.load_le64(padding) == start ^ bytes.load_le64(0), tile[padding + 8..] == bytes[8..]
   require every j in 0..8 {
-    every lane in 0..row_size { registers[j][lane] == block[word_at(lane) + j] }
+    every lane in 0..row_size { registers[j][lane] == tile[word_at(lane) + j] }
   }
 
   claim merged(divisor, registers, 64) == divisor.after(start, bytes)
 
-  planes_are_input(divisor, block, registers, 64)
-  padding_is_ignored(divisor, block, padding)
-  word_goes_in(divisor, 0, block, 0, padding)
+  planes_are_input(divisor, tile, registers, 64)
+  padding_is_ignored(divisor, tile, padding)
+  word_goes_in(divisor, 0, tile, 0, padding)
   word_goes_in(divisor, start, bytes, 0, 0)
-  prove divisor.after(0, block[..padding + 8]) == divisor.after(start, bytes[..8])
-  scan_splits(divisor, 0, block, padding + 8)
+  prove divisor.after(0, tile[..padding + 8]) == divisor.after(start, bytes[..8])
+  scan_splits(divisor, 0, tile, padding + 8)
 }
 
 proof fn lanes_move_together(
   divisor: Divisor,
   table: [[Row; 16]],
   n: Int,
-  block: [u8],
+  tile: [u8],
   before: Planes,
   registers: Planes,
   count: Int,
 ) {
-  require is_block_table(table, divisor, onward_distances),
-    table.size == 8,
-    block.size == block_size
-  require divisor.fits(8 * n), has_sums(registers, table, n, before, block, 8), 0 <= count <= 64
+  require is_tile_table(table, divisor, onward_distances), table.size == 8, tile.size == tile_size
+  require divisor.fits(8 * n), has_sums(registers, table, n, before, tile, 8), 0 <= count <= 64
 
   claim merged(divisor, registers, count)
-    == divisor.after_zeros(merged(divisor, before, count), block_size)
-      ^ divisor.after(0, block[..8 * count])
+    == divisor.after_zeros(merged(divisor, before, count), tile_size)
+      ^ divisor.after(0, tile[..8 * count])
 
   if count == 0 {
-    zeros_keep_zero(divisor, block_size)
+    zeros_keep_zero(divisor, tile_size)
   } else {
     k = count - 1
-    lanes_move_together(divisor, table, n, block, before, registers, k)
-    lane_steps(table, divisor, onward_distances, n, before, block, registers, lane_of(k))
-    word_goes_in(divisor, 0, block, 0, 8 * k)
+    lanes_move_together(divisor, table, n, tile, before, registers, k)
+    lane_steps(table, divisor, onward_distances, n, before, tile, registers, lane_of(k))
+    word_goes_in(divisor, 0, tile, 0, 8 * k)
     moves_commute(
       divisor,
-      block_size,
+      tile_size,
       merged(divisor, before, k),
-      divisor.after(0, block[..8 * k]),
+      divisor.after(0, tile[..8 * k]),
       lane_word(before, lane_of(k)),
-      block.load_le64(8 * k),
+      tile.load_le64(8 * k),
     )
   }
 }
@@ -429,7 +423,7 @@ proof fn moves_commute(divisor: Divisor, distance: Int, a: u64, b: u64, c: u64, 
   zeros_add(divisor, a ^ c, distance, 8)
 }
 
-proof fn block_goes_in(
+proof fn tile_goes_in(
   divisor: Divisor,
   table: [[Row; 16]],
   n: Int,
@@ -439,17 +433,17 @@ proof fn block_goes_in(
   before: Planes,
   registers: Planes,
 ) {
-  require is_block_table(table, divisor, onward_distances), table.size == 8, divisor.fits(8 * n)
-  require 0 <= at, at + block_size <= bytes.size
-  require has_sums(registers, table, n, before, bytes[at..at + block_size], 8)
+  require is_tile_table(table, divisor, onward_distances), table.size == 8, divisor.fits(8 * n)
+  require 0 <= at, at + tile_size <= bytes.size
+  require has_sums(registers, table, n, before, bytes[at..at + tile_size], 8)
   require merged(divisor, before, 64) == divisor.after(start, bytes[..at])
 
-  claim merged(divisor, registers, 64) == divisor.after(start, bytes[..at + block_size])
+  claim merged(divisor, registers, 64) == divisor.after(start, bytes[..at + tile_size])
 
-  block = bytes[at..at + block_size]
-  lanes_move_together(divisor, table, n, block, before, registers, 64)
-  scan_goes_on(divisor, start, bytes, at, at + block_size)
-  start_separates(divisor, divisor.after(start, bytes[..at]), block)
+  tile = bytes[at..at + tile_size]
+  lanes_move_together(divisor, table, n, tile, before, registers, 64)
+  scan_goes_on(divisor, start, bytes, at, at + tile_size)
+  start_separates(divisor, divisor.after(start, bytes[..at]), tile)
 }
 
 // Gathering the lanes
@@ -478,7 +472,7 @@ spec fn plane_sum(plane: Row, k: Int, count: Int) -> u64 {
   plane_sum(plane, k, count - 1) ^ plane.load_le64(group_size * (count - 1) + 8 * k)
 }
 
-// Returns the register that the gathered lanes of a block's first `count` rows stand for.
+// Returns the register that the gathered lanes of a tile's first `count` rows stand for.
 spec fn gathered(divisor: Divisor, registers: Planes, count: Int) -> u64 {
   require 0 <= count <= 8
 
@@ -634,12 +628,12 @@ proof fn rows_are_gathered(divisor: Divisor, before: Planes, registers: Planes, 
 proof fn high_planes_stay_empty(
   table: [[Row; 16]],
   n: Int,
-  block: [u8],
+  tile: [u8],
   before: Planes,
   registers: Planes,
 ) {
-  require table.size == 8, block.size == block_size, every at in 0..block_size { block[at] == 0 }
-  require has_sums(registers, table, n, before, block, 8)
+  require table.size == 8, tile.size == tile_size, every at in 0..tile_size { tile[at] == 0 }
+  require has_sums(registers, table, n, before, tile, 8)
 
   claim are_narrow(registers, n)
 }
@@ -648,13 +642,13 @@ proof fn lanes_are_gathered(
   divisor: Divisor,
   table: [[Row; 16]],
   n: Int,
-  block: [u8],
+  tile: [u8],
   before: Planes,
   registers: Planes,
 ) {
-  require is_block_table(table, divisor, gathering_distances), table.size == 8, divisor.fits(8 * n)
-  require block.size == block_size, every at in 0..block_size { block[at] == 0 }
-  require has_sums(registers, table, n, before, block, 8)
+  require is_tile_table(table, divisor, gathering_distances), table.size == 8, divisor.fits(8 * n)
+  require tile.size == tile_size, every at in 0..tile_size { tile[at] == 0 }
+  require has_sums(registers, table, n, before, tile, 8)
 
   claim gathered(divisor, registers, 8) == merged(divisor, before, 64) and are_narrow(registers, n)
 
@@ -663,10 +657,10 @@ proof fn lanes_are_gathered(
       == divisor.after_zeros(lane_word(before, lane), 56 - 16 * (lane / group_size))
   } by {
     prove gathering_distances[lane / group_size] == 7 - 2 * (lane / group_size)
-    lane_steps(table, divisor, gathering_distances, n, before, block, registers, lane)
-    prove block.load_le64(word_at(lane)) == 0
+    lane_steps(table, divisor, gathering_distances, n, before, tile, registers, lane)
+    prove tile.load_le64(word_at(lane)) == 0
   }
 
   rows_are_gathered(divisor, before, registers, 8)
-  high_planes_stay_empty(table, n, block, before, registers)
+  high_planes_stay_empty(table, n, tile, before, registers)
 }

@@ -44,7 +44,7 @@ for build in development plain opted_in caller/out/main; do verifies_in_time "$f
 # A release that can't find those proofs still succeeds, but without the vector code. That's three
 # times slower, which the time limit wouldn't notice.
 for build in catalogue opted_in caller/out/main; do
-  grep -q scan_blocks "$folder/$build" || { echo "$build has no vector code"; exit 1; }
+  grep -q scan_tiles "$folder/$build" || { echo "$build has no vector code"; exit 1; }
 done
 
 list="$folder/list"

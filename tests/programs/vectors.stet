@@ -35,7 +35,7 @@ fn main() {
   for (model, _) in published() { compare(model, bytes, piece => bit_at_a_time(model, piece)) }
 }
 
-// Tries every size up to four of the scanner's blocks, from starts of every alignment, and a long
+// Tries every size up to four of the scanner's tiles, from starts of every alignment, and a long
 // one.
 fn compare(model: Model, bytes: [u8], expected: fn([u8]) -> u64) {
   crc = Crc.new(model, always_use_vectors: true)
