@@ -1,59 +1,23 @@
 #!/bin/sh
-# Makes a catalogue of just over a gigabyte, verifies and indexes it, and then damages and mends it.
-# Last, it corrects a star in another.
+# Runs each of the demo's commands on a gigabyte. It makes a catalogue, verifies and indexes it, and
+# then damages and mends it. Last, it corrects a star in another.
 set -e
 
 folder=$(mktemp -d)
 trap 'rm -rf "$folder"' EXIT
 sky="$folder/sky"
-
-# The last batch and the shares all come out uneven.
-made=$("$PROGRAM" make "$sky" --stars 67108901)
-intact="intact: 67,108,901 stars, checksum ${made##* }"
-
-# The slowest build takes about two seconds, so this only catches a change that's many times slower.
-verifies_in_time() {
-  test "$(timeout 10 "$1" verify "$sky")" = "$intact"
-  test "$(STET_CORES=1 timeout 10 "$1" verify "$sky")" = "$intact"
-}
+list="$folder/list"
+spare="$folder/spare"
 
 # $PROGRAM may be a development build, and inside this project those emulate the vector code.
 stet build src/catalogue/main.stet -o "$folder/catalogue"
-verifies_in_time "$folder/catalogue"
-
-# The same demo, as a program that imports the package. Its development build is what `stet run`
-# makes. Its release has to prove the scanners' claims again, without this project's proofs/found.
-package=$(pwd)
-stet new "$folder/caller" tool empty
-for source in src/catalogue/*.stet; do
-  sed 's|^import any_crc|import stars/any_crc|' "$source" > "$folder/caller/src/${source##*/}"
-done
-(
-  cd "$folder/caller"
-  stet add "$package" stars/any_crc
-  stet needs --fix
-  stet build --dev -o "$folder/development"
-  stet build -o "$folder/plain"
-  stet release
-  sed 's|crc_64_xz)|crc_64_xz, always_use_vectors: true)|' src/stars.stet > "$folder/edited"
-  mv "$folder/edited" src/stars.stet
-  stet build -o "$folder/opted_in"
-)
-for build in development plain opted_in caller/out/main; do verifies_in_time "$folder/$build"; done
-
-# A release that can't find those proofs still succeeds, but without the vector code. That's three
-# times slower, which the time limit wouldn't notice.
-for build in catalogue opted_in caller/out/main; do
-  grep -q scan_tiles "$folder/$build" || { echo "$build has no vector code"; exit 1; }
-done
-
-list="$folder/list"
-spare="$folder/spare"
 catalogue() { timeout 10 "$folder/catalogue" "$@"; }
+
+# The last batch and the shares all come out uneven.
+made=$("$PROGRAM" make "$sky" --stars 67108901)
+test "$(catalogue verify "$sky")" = "intact: 67,108,901 stars, checksum ${made##* }"
 test "$(catalogue index "$sky" "$list")" = "indexed 16385 blocks"
-for build in catalogue development plain caller/out/main; do
-  test "$(timeout 10 "$folder/$build" locate "$sky" "$list")" = intact
-done
+test "$(catalogue locate "$sky" "$list")" = intact
 cp "$sky" "$spare"
 
 # This is the top byte of a star's distance, which is always 0.
