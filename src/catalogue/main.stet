@@ -1,3 +1,7 @@
+// The demo's command line. `make` and `verify` are in stars.stet, with the catalogue's format, and
+// each other command is in the module of its own name. Its tests are beside it, and are helped by
+// scenes.tests and samples.tests. refusal.stet has the reasons for exiting with 2, and turn.stet
+// says how commands keep out of each other's way.
 import any_crc { BlockSize, Report }
 import cli
 import io

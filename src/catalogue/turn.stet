@@ -1,7 +1,7 @@
 // `index`, `repair` and `set-star` take turns on a catalogue. While a command has its Turn:
 //
-// - No other command writes to the catalogue, and only another `index` may share an `index`'s turn.
-//   So read the manifest once the turn has begun, since the command before may replace it.
+// - Any other run of the three waits, except that runs of `index` may share a turn. So read the
+//   manifest once the turn has begun, since the command before may replace it.
 // - The manifest's path didn't lead to the catalogue when the turn began.
 // - Each write first checks that no other program has moved or changed the file.
 //
