@@ -251,7 +251,8 @@ test "once a repair has answered, a power cut undoes nothing, even of an earlier
     sky = small_catalogue()
     damage_small_catalogue(is_cut)
     if simulate(run_repair).exit_code != 0 {
-      // After a failed sync, the next run can't tell the lost bytes from saved ones (see NOTES.md).
+      // After a failed sync, the next run can't tell the lost bytes from saved ones (see
+      // README.md).
       if main_host().edit_disk(disk => disk.has_lost_writes()) { return }
       expect run_repair().exit_code == 0
     }
